@@ -1,0 +1,12 @@
+# Notes
+
+## Open questions
+- **Does a prerequisite have to pass, or only to run first?** SPEC.md speaks of "runnable" verdicts without defining them. Here it has to pass, so that one test can guard another, as "has a body" guards "the body is valid". A sampled item skips the tests whose prerequisites didn't pass.
+- **How much is "a worthwhile saving"?** Here it's 5% of what the current order costs on the window. The user can change that.
+
+## Rules that must always hold
+1. Every order has each of my tests exactly once.
+2. A test never runs on an item until its prerequisites have passed that item, even if the item is sampled.
+3. If my tests have no side effects, an item passes exactly when all of them pass it, whatever the order and whether or not it's sampled.
+4. The order only changes to one that costs less on the sampled window, by at least the saving that I asked for.
+5. No test runs twice on one item, and an item that isn't sampled stops at its first rejection.
