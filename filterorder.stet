@@ -3,6 +3,13 @@
 pub module
 
 import ./precedence { is_allowed }
+import ./runner
+
+// A test's cost on one item, in any unit that all of the tests share. It can't be negative.
+pub type Cost = runner.Cost
+
+// What one test said about one item, and what it cost to find out.
+pub type Verdict = runner.Verdict
 
 // The test `then` only runs on an item that `first` has passed.
 pub data Prerequisite<Name> { first: Name, then: Name }
@@ -65,3 +72,10 @@ fn needs_by_position<Name: Equal + Copy + Owned>(
 
 // Returns the tests in the order that the next item will meet them.
 pub fn Chain.order(self) -> List<Name> { @current.map(test => @names[test]) }
+
+// Returns whether one item passes every test. `run` applies the named test to that item. If it
+// fails, so does this call.
+pub fn Chain.passes<Name: Equal + Copy + Owned, E>(self, run: fn(Name) -> Verdict fails E) -> Bool
+    fails E {
+  runner.until_rejected(@current, @needs, test => run(@names[test]))
+}

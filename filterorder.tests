@@ -23,3 +23,25 @@ test message {
   :unknown("a")      => "a prerequisite names a, which isn't one of the tests"
   :cycle(["a", "b"]) => "the prerequisites form a cycle: a before b before the first again"
 }
+
+// Puts one item through the chain, and returns the answer with the tests that ran.
+fn try_item(edit chain: Chain<Check>, rejected_by: [Check]) -> (Bool, List<Check>) {
+  var ran = List<Check>()
+  passed = chain.passes(check => {
+    ran.push(check)
+    Verdict { passed: not rejected_by.has(check), cost: 1 }
+  })
+
+  (passed, ran)
+}
+
+test "an item stops at its first rejection" {
+  var chain = Chain.new(Check.all, parse_first)
+  expect try_item(edit chain, []) == (true, [:parses, :has_price, :in_stock])
+  expect try_item(edit chain, [:has_price, :in_stock]) == (false, [:parses, :has_price])
+}
+
+test "a chain with no tests passes everything" {
+  var chain = Chain<Check>.new([])
+  expect try_item(edit chain, Check.all) == (true, [])
+}
