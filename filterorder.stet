@@ -2,8 +2,10 @@
 
 pub module
 
+import random
 import ./precedence { is_allowed }
 import ./runner
+import ./window { Window }
 
 // A test's cost on one item, in any unit that all of the tests share. It can't be negative.
 pub type Cost = runner.Cost
@@ -13,6 +15,19 @@ pub type Verdict = runner.Verdict
 
 // The test `then` only runs on an item that `first` has passed.
 pub data Prerequisite<Name> { first: Name, then: Name }
+
+pub type Count = Int where it >= 1
+
+pub data Options {
+  // On average, one item in this many is sampled.
+  sample_one_in: Count = 64,
+
+  // How many of the latest samples are kept. More give steadier orders, and fewer adapt sooner.
+  window_size: Count = 256,
+
+  // Decides which items are sampled, so a run can be repeated.
+  seed: Int = 0,
+}
 
 pub type SetupError<Name> =
   | duplicate(Name)
@@ -35,15 +50,24 @@ SetupError<Name: Shown> is Shown {
 // The tests that every item has to pass, and the order to run them in. A Name is usually a variant
 // with a case for each test, or a Text.
 pub type Chain<Name: Equal + Copy + Owned> {
-  names: List<Name>,
+  pub readonly tests: List<Name>,  // These stay as the user listed them.
   needs: List<List<Size>>,
   current: List<Size>,
+  options: Options,
+  window: Window,
+  rng: random.Rng,
+
+  // How many items have been sampled, including those that have left the window.
+  pub readonly sample_count: Int = 0,
 }
-  claim @needs.size == @names.size and is_allowed(@current, @needs)
+  claim @needs.size == @tests.size and is_allowed(@current, @needs)
 
 // Starts with the tests in the order given, except that each waits for its prerequisites.
-pub fn Chain.new(tests: [Name], prerequisites: [Prerequisite<Name>] = []) -> Chain<Name>
-    fails SetupError<Name> {
+pub fn Chain.new(
+  tests: [Name],
+  prerequisites: [Prerequisite<Name>] = [],
+  options: Options = Options {},
+) -> Chain<Name> fails SetupError<Name> {
   for at, name in tests {
     if tests[..at].has(name) { fail :duplicate(name) }
   }
@@ -53,7 +77,8 @@ pub fn Chain.new(tests: [Name], prerequisites: [Prerequisite<Name>] = []) -> Cha
     fail :cycle(cycle.tests.map(test => tests[test]))
   }
 
-  Chain { names: copy tests, needs, current }
+  window = Window.new(options.window_size)
+  Chain { tests: copy tests, needs, current, options, window, rng: random.new(options.seed) }
 }
 
 fn needs_by_position<Name: Equal + Copy + Owned>(
@@ -71,11 +96,48 @@ fn needs_by_position<Name: Equal + Copy + Owned>(
 }
 
 // Returns the tests in the order that the next item will meet them.
-pub fn Chain.order(self) -> List<Name> { @current.map(test => @names[test]) }
+pub fn Chain.order(self) -> List<Name> { @current.map(test => @tests[test]) }
 
 // Returns whether one item passes every test. `run` applies the named test to that item. If it
 // fails, so does this call.
-pub fn Chain.passes<Name: Equal + Copy + Owned, E>(self, run: fn(Name) -> Verdict fails E) -> Bool
-    fails E {
-  runner.until_rejected(@current, @needs, test => run(@names[test]))
+//
+// Most items stop at their first rejection, but a few are sampled.
+pub fn Chain.passes<Name: Equal + Copy + Owned, E>(
+  edit self,
+  run: fn(Name) -> Verdict fails E,
+) -> Bool fails E {
+  claim if succeeds {
+    result == every runner.ask(_, _) returned verdict { verdict.passed }
+  }
+
+  claim if succeeds and result {
+    every test in 0..@tests.size {
+      any runner.ask(asked, _) returned _ { asked == test }
+    }
+  }
+
+  if @draw_for_sample() { return @sample(run) }
+  runner.until_rejected(@current, @needs, test => run(@tests[test]))
+}
+
+// Taking every nth item would only ever see one phase of a stream that repeats.
+fn Chain.draw_for_sample(edit self) -> Bool { @rng.below(@options.sample_one_in) == 0 }
+
+// Gives the same answer as `passes`, but always samples the item: every test whose prerequisites
+// pass is run, and the verdicts go in the window. If `run` fails, nothing is recorded.
+pub fn Chain.sample<Name: Equal + Copy + Owned, E>(
+  edit self,
+  run: fn(Name) -> Verdict fails E,
+) -> Bool fails E {
+  claim if fails { identical(self, old self) }
+
+  verdicts = runner.all_runnable(@current, @needs, test => run(@tests[test]))
+  passed = verdicts.all(verdict => verdict.passed)
+  @record(verdicts)
+  passed
+}
+
+fn Chain.record(edit self, take verdicts: List<Verdict>) {
+  @window.add(verdicts)
+  @sample_count += 1
 }

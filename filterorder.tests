@@ -35,13 +35,53 @@ fn try_item(edit chain: Chain<Check>, rejected_by: [Check]) -> (Bool, List<Check
   (passed, ran)
 }
 
+const never_sampling = Options { sample_one_in: Int.max_value() }
+const always_sampling = Options { sample_one_in: 1 }
+
 test "an item stops at its first rejection" {
-  var chain = Chain.new(Check.all, parse_first)
-  expect try_item(edit chain, []) == (true, [:parses, :has_price, :in_stock])
-  expect try_item(edit chain, [:has_price, :in_stock]) == (false, [:parses, :has_price])
+  var chain = Chain.new(Check.all, parse_first, never_sampling)
+  expect try_item(edit chain, []) == (true, [Check.parses, :has_price, :in_stock])
+  expect try_item(edit chain, [:has_price, :in_stock]) == (false, [Check.parses, :has_price])
 }
 
 test "a chain with no tests passes everything" {
-  var chain = Chain<Check>.new([])
+  var chain = Chain<Check>.new([], options: each(never_sampling, always_sampling))
   expect try_item(edit chain, Check.all) == (true, [])
+}
+
+test "a sampled item meets every test whose prerequisites pass" {
+  var chain = Chain.new(Check.all, parse_first, always_sampling)
+  expect try_item(edit chain, []) == (true, [Check.parses, :has_price, :in_stock])
+  expect try_item(edit chain, [:has_price]) == (false, [Check.parses, :has_price, :in_stock])
+  expect try_item(edit chain, [:parses]) == (false, [Check.parses, :in_stock])
+  expect chain.sample_count == 3
+}
+
+test "a skipped test's dependents are skipped too" {
+  rules = parse_first + [Prerequisite { first: :has_price, then: :in_stock }]
+  var chain = Chain.new(Check.all, rules, always_sampling)
+  expect try_item(edit chain, [:parses]) == (false, [Check.parses])
+}
+
+data Unreachable {}
+
+test "a test's failure reaches the caller, and leaves no partial sample" {
+  var chain = Chain.new(Check.all, options: each(never_sampling, always_sampling))
+  expect chain.passes(check => {
+    if check is :in_stock { fail Unreachable {} }
+    Verdict { passed: true, cost: 1 }
+  }) fails Unreachable {}
+
+  expect chain.sample_count == 0 and chain.window.samples.is_empty()
+}
+
+test "each phase of a repeating stream is sampled at about the rate that was asked for" {
+  var chain = Chain.new(Check.all, options: Options { sample_one_in: 8 }), sampled = [0; 8]
+  for item in 0..32_000 {
+    (_, ran) = try_item(edit chain, [:parses])
+    if ran.size > 1 { sampled[item % 8] += 1 }
+  }
+
+  expect sampled.all(count => 420 < count < 580)  // 500 is expected, give or take 21.
+  expect sampled.sum() == chain.sample_count
 }
