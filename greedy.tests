@@ -1,0 +1,83 @@
+import random
+import ./runner { Verdict }
+
+// Each row is a sample with a letter for each test: x if it rejected the item, . if it passed it,
+// and - if it was skipped.
+fn samples_of(costs: [Int], rows: [Str]) -> List<Sample> {
+  rows.map(row => List.filled_by(costs.size, test => Verdict {
+    passed: row[test] == '.',
+    cost: if row[test] == '-' { 0 } else { costs[test] },
+  }))
+}
+
+const independent: List<List<Size>> = [[], [], []]
+
+test "tests are ranked by what they reject for their cost" {
+  rows = ["x..", "x..", "x..", ".x.", ".x.", "..x"]
+  expect propose([2, 1, 0], independent, samples_of([1, 1, 1], rows)) == [0, 1, 2]
+  expect propose([0, 1, 2], independent, samples_of([9, 3, 1], rows)) == [2, 1, 0]
+  expect propose([0, 1, 2], independent, samples_of([1, 1, 0], rows)) == [2, 0, 1]
+}
+
+test "a test gets no credit for items that an earlier one rejects" {
+  samples = samples_of([1, 1, 1], ["xx.", "xx.", "xx.", "x..", "..x"])
+  expect propose([0, 1, 2], independent, samples) == [0, 2, 1]
+}
+
+test "a test's cost only counts on the items that reach it" {
+  var samples = samples_of([1, 1, 2], ["x..", "x..", ".x.", "..x"])
+  samples[0][1].cost = 1000
+  expect propose([2, 1, 0], independent, samples) == [0, 1, 2]
+}
+
+test "tests that the samples can't tell apart keep their order" {
+  expect propose([2, 0, 1], independent, []) == [2, 0, 1]
+  expect propose([2, 0, 1], independent, samples_of([0, 5, 9], ["..."])) == [2, 0, 1]
+  expect propose([2, 0, 1], independent, samples_of([0, 0, 0], ["xxx"])) == [2, 0, 1]
+  expect propose([2, 0, 1], independent, samples_of([1, 1, 1], [".x."])) == [1, 2, 0]
+}
+
+test "a prerequisite that rejects nothing moves up if what it unlocks pays for it" {
+  rows = ["...x", "...x", "...x", "x..."]
+  needs: List<List<Size>> = [[], [], [1], [2]]
+  expect propose([0, 1, 2, 3], needs, samples_of([2, 2, 2, 1], rows)) == [1, 2, 3, 0]
+  expect propose([1, 2, 3, 0], needs, samples_of([2, 3, 3, 1], rows)) == [0, 1, 2, 3]
+}
+
+test "a prerequisite that has been placed isn't paid for again" {
+  samples = samples_of([9, 1, 2], ["x-.", "x-.", "x-.", "x-.", "x-.", "x-.", ".x.", "..x"])
+  expect propose([2, 0, 1], [[], [0], []], samples) == [0, 1, 2]
+}
+
+test "the prerequisites in a group are ranked too" {
+  samples = samples_of([1, 1, 1], ["..x", "..x", "..x", ".x-"])
+  expect propose([0, 1, 2], [[], [], [0, 1]], samples) == [1, 0, 2]
+}
+
+// The rule in SPEC.md, with nothing kept from one step to the next. No cost may be 0.
+fn plain_greedy(tests: [Size], samples: [Sample]) -> List<Size> {
+  var order = List<Size>()
+  for _ in tests {
+    alive = samples.filter(sample => order.all(test => sample[test].passed))
+    left = tests.filter(test => not order.has(test))
+    best = left.min_by(test => {
+      rejected = alive.count(sample => not sample[test].passed)
+      if rejected == 0 { 0.0 } else { -F64(rejected) / F64(alive.sum(sample => sample[test].cost)) }
+    })
+
+    order.push(best else panic("a test is left"))
+  }
+
+  order
+}
+
+test "without prerequisites, it agrees with the plain rule" (seed: Int) {
+  var rng = random.new(seed), tests = List.filled_by(rng.below(7), test => Size(test))
+  rng.shuffle(edit tests)
+  samples = List.filled_by(rng.below(30), _ => {
+    List.filled_by(tests.size, _ => Verdict { passed: rng.chance(0.75), cost: rng.between(1, 5) })
+  })
+
+  expect propose(tests, List.filled(tests.size, List<Size>()), samples)
+    == plain_greedy(tests, samples)
+}
