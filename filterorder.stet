@@ -3,9 +3,10 @@
 pub module
 
 import random
+import ./greedy
 import ./precedence { is_allowed }
 import ./runner
-import ./window { Window }
+import ./window { Window, cost_on_samples }
 
 // A test's cost on one item, in any unit that all of the tests share. It can't be negative.
 pub type Cost = runner.Cost
@@ -17,6 +18,7 @@ pub type Verdict = runner.Verdict
 pub data Prerequisite<Name> { first: Name, then: Name }
 
 pub type Count = Int where it >= 1
+pub type Percent = Int where 0 <= it <= 100
 
 pub data Options {
   // On average, one item in this many is sampled.
@@ -24,6 +26,13 @@ pub data Options {
 
   // How many of the latest samples are kept. More give steadier orders, and fewer adapt sooner.
   window_size: Count = 256,
+
+  // The order is reconsidered after this many samples, and again after each as many more.
+  review_every: Count = 32,
+
+  // A new order has to save this much of what the current one costs on the window. Even at 0, it
+  // has to save something.
+  min_saving_percent: Percent = 5,
 
   // Decides which items are sampled, so a run can be repeated.
   seed: Int = 0,
@@ -59,8 +68,20 @@ pub type Chain<Name: Equal + Copy + Owned> {
 
   // How many items have been sampled, including those that have left the window.
   pub readonly sample_count: Int = 0,
+
+  // How many times the order has changed.
+  pub readonly switch_count: Int = 0,
 }
   claim @needs.size == @tests.size and is_allowed(@current, @needs)
+  claim every pub method { @keeps_or_improves(old self) }
+
+// If the order has changed, it costs less on the window than the earlier one, and by enough.
+spec fn Chain.keeps_or_improves(self, earlier: Chain<Name>) -> Bool {
+  before = cost_on_samples(earlier.current, @window.samples)
+  after = cost_on_samples(@current, @window.samples)
+  @current == earlier.current
+    or (after < before and 100 * after <= (100 - earlier.options.min_saving_percent) * before)
+}
 
 // Starts with the tests in the order given, except that each waits for its prerequisites.
 pub fn Chain.new(
@@ -140,4 +161,18 @@ pub fn Chain.sample<Name: Equal + Copy + Owned, E>(
 fn Chain.record(edit self, take verdicts: List<Verdict>) {
   @window.add(verdicts)
   @sample_count += 1
+  if @sample_count % @options.review_every == 0 { @review() }
+}
+
+fn Chain.review(edit self) {
+  proposed = greedy.propose(@current, @needs, @window.samples)
+  if is_worthwhile(@window.cost(@current), @window.cost(proposed), @options.min_saving_percent) {
+    @current = proposed
+    @switch_count += 1
+  }
+}
+
+fn is_worthwhile(current_cost: i128, proposed_cost: i128, min_saving_percent: Percent) -> Bool {
+  saving = current_cost - proposed_cost
+  saving > 0 and saving * 100 >= current_cost * min_saving_percent
 }

@@ -85,3 +85,52 @@ test "each phase of a repeating stream is sampled at about the rate that was ask
   expect sampled.all(count => 420 < count < 580)  // 500 is expected, give or take 21.
   expect sampled.sum() == chain.sample_count
 }
+
+test is_worthwhile {
+  100, 95, 5  => true
+  100, 96, 5  => false
+  100, 99, 0  => true
+  100, 100, 0 => false
+  100, 101, 0 => false
+  0, 0, 0     => false
+  100, 0, 100 => true
+  100, 1, 100 => false
+}
+
+test "the order is reconsidered on schedule, and follows the stream when it changes" {
+  options = Options { sample_one_in: 1, window_size: 6, review_every: 3 }
+  var chain = Chain.new(Check.all, parse_first, options)
+  for _ in 0..2 { _ = try_item(edit chain, [:in_stock]) }
+  expect chain.order() == [:parses, :has_price, :in_stock]
+  _ = try_item(edit chain, [:in_stock])
+  expect chain.order() == [:in_stock, :parses, :has_price]
+
+  // However long the first phase was, one window later it's forgotten.
+  for _ in 0..300 { _ = try_item(edit chain, [:in_stock]) }
+  for _ in 0..6 { _ = try_item(edit chain, [:has_price]) }
+  expect chain.order() == [:parses, :has_price, :in_stock] and chain.switch_count == 2
+}
+
+test "a saving that's too small doesn't change the order" {
+  // Swapping the two saves 1 of the 20 that these items cost.
+  percent = each(5, 6)
+  options = Options { sample_one_in: 1, review_every: 10, min_saving_percent: percent }
+  var chain = Chain<Check>.new([:parses, :in_stock], [], options)
+  for _ in 0..9 { _ = try_item(edit chain, []) }
+  _ = try_item(edit chain, [:in_stock])
+  expect chain.switch_count == if percent == 5 { 1 } else { 0 }
+}
+
+test "a greedy order that would cost more isn't adopted" {
+  // On these items, a rejects the most, but b and c between them make it useless.
+  items = ["ab", "ab", "ab", "ac", "ac", "ac", "b", "b", "c", "c"]
+  options = Options { review_every: 10, min_saving_percent: 0 }
+  var chain = Chain<Text>.new(["b", "c", "a"], [], options)
+  for item in items {
+    _ = chain.sample(name => Verdict { passed: not item.contains(name), cost: 1 })
+  }
+
+  proposed = greedy.propose(chain.current, chain.needs, chain.window.samples)
+  expect chain.window.cost(proposed) == 16 and chain.window.cost(chain.current) == 15
+  expect chain.order() == ["b", "c", "a"]
+}
