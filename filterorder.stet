@@ -73,7 +73,27 @@ pub type Chain<Name: Equal + Copy + Owned> {
   pub readonly switch_count: Int = 0,
 }
   claim @needs.size == @tests.size and is_allowed(@current, @needs)
+  claim @tests.all_distinct(name => name)
+  claim every pub method {
+    @tests == old @tests and @needs == old @needs and @options == old @options
+  }
   claim every pub method { @keeps_or_improves(old self) }
+
+// Whether this is one of the chain's prerequisites, which are kept by position.
+pub spec fn Chain.has_rule(self, rule: Prerequisite<Name>) -> Bool {
+  lists_rule(@tests, @needs, rule)
+}
+
+spec fn lists_rule<Name: Equal + Copy + Owned>(
+  tests: [Name],
+  needs: [List<Size>],
+  rule: Prerequisite<Name>,
+) -> Bool {
+  tests.find(rule.first) is some(first)
+    and tests.find(rule.then) is some(then)
+    and then < needs.size
+    and needs[then].has(first)
+}
 
 // If the order has changed, it costs less on the window than the earlier one, and by enough.
 spec fn Chain.keeps_or_improves(self, earlier: Chain<Name>) -> Bool {
@@ -89,7 +109,14 @@ pub fn Chain.new(
   prerequisites: [Prerequisite<Name>] = [],
   options: Options = Options {},
 ) -> Chain<Name> fails SetupError<Name> {
+  claim if succeeds { result.tests == tests and result.options == options }
+  claim if succeeds {
+    every rule in prerequisites { result.has_rule(rule) }
+  }
+
   for at, name in tests {
+    invariant tests[..at].all_distinct(each => each)
+
     if tests[..at].has(name) { fail :duplicate(name) }
   }
 
@@ -106,8 +133,16 @@ fn needs_by_position<Name: Equal + Copy + Owned>(
   tests: [Name],
   prerequisites: [Prerequisite<Name>],
 ) -> List<List<Size>> fails SetupError<Name> {
+  claim if succeeds { result.size == tests.size }
+  claim if succeeds {
+    every rule in prerequisites { lists_rule(tests, result, rule) }
+  }
+
   var needs = List.filled(tests.size, List<Size>())
-  for rule in prerequisites {
+  for at, rule in prerequisites {
+    invariant needs.size == tests.size
+    invariant every done in prerequisites[..at] { lists_rule(tests, needs, done) }
+
     first = tests.find(rule.first) else fail :unknown(rule.first)
     then = tests.find(rule.then) else fail :unknown(rule.then)
     needs[then].push(first)
@@ -117,7 +152,17 @@ fn needs_by_position<Name: Equal + Copy + Owned>(
 }
 
 // Returns the tests in the order that the next item will meet them.
-pub fn Chain.order(self) -> List<Name> { @current.map(test => @tests[test]) }
+pub fn Chain.order(self) -> List<Name> {
+  claim result.size == @tests.size and result.all_distinct(name => name)
+  claim every name in @tests { result.has(name) }
+  claim every at, then in result {
+    every first: Name {
+      if @has_rule(Prerequisite { first, then }) { result[..at].has(first) }
+    }
+  }
+
+  @current.map(test => @tests[test])
+}
 
 // Returns whether one item passes every test. `run` applies the named test to that item. If it
 // fails, so does this call.

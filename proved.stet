@@ -1,5 +1,5 @@
 // This file is only here for its proofs. It has no "pub module" line, so users can't import it.
-import ./filterorder { Chain, Verdict }
+import ./filterorder { Chain, Options, Prerequisite, Verdict }
 import ./runner
 
 // A test without side effects always gives an item the same verdict, so a table stands for any set
@@ -22,4 +22,38 @@ pub fn passes_if_every_test_does(edit chain: Chain<Int>, item: Item) -> Bool {
   claim (succeeds and result) == (old chain.tests).all(name => item.passes(name))
 
   chain.passes(name => item.verdict(name))
+}
+
+// Whatever items a chain has seen, its order has the tests and the rules that the user declared.
+pub fn order_after(
+  tests: [Int],
+  prerequisites: [Prerequisite<Int>],
+  options: Options,
+  items: [Item],
+) -> List<Int> {
+  claim if succeeds {
+    result.size == tests.size and result.all_distinct(name => name)
+  }
+
+  claim if succeeds {
+    every name in tests { result.has(name) }
+  }
+
+  claim if succeeds {
+    every rule in prerequisites {
+      every at, name in result {
+        if name == rule.then { result[..at].has(rule.first) }
+      }
+    }
+  }
+
+  var chain = Chain.new(tests, prerequisites, options)
+  for item in items {
+    invariant chain.tests == tests
+    invariant every rule in prerequisites { chain.has_rule(rule) }
+
+    _ = chain.passes(name => item.verdict(name)) catch _ { continue }
+  }
+
+  chain.order()
 }
