@@ -56,14 +56,35 @@ fn Survivors.group_score(self, test: Size, others: BitSet) -> Score {
 
 // Returns each test's prerequisites, with theirs too, and so on.
 fn all_prerequisites(order: [Size], needs: [List<Size>]) -> List<BitSet> {
+  claim result.size == needs.size
+  claim every test in order {
+    every needed in needs[test] { result[test].has(needed) }
+  }
+
   var sets = List.filled(needs.size, BitSet.new())
-  for test in order {
+  for at, test in order {
+    invariant sets.size == needs.size
+    invariant every done in order[..at] {
+      done < needs.size and every needed in needs[done] { sets[done].has(needed) }
+    }
+
     var set = BitSet.of(needs[test])
     for needed in needs[test] { set.add_all(sets[needed]) }
     sets[test] = set
   }
 
   sets
+}
+
+// Takes a test that has been placed out of every group.
+fn forget(edit waits_for: [BitSet], placed: Size) {
+  claim every test, group in old waits_for {
+    every other: Size {
+      if other != placed and group.has(other) { waits_for[test].has(other) }
+    }
+  }
+
+  for edit group in waits_for { group.remove(placed) }
 }
 
 // Returns the position of the best score that's eligible, or of the first of those that tie.
@@ -81,6 +102,9 @@ fn find_best(scores: [Score], is_eligible: fn(Int) -> Bool) -> Int? {
 // Returns the position in `waiting` of the test to place next. It narrows the choice to the best
 // group, then to the best group inside that one, and so on until it reaches a test that's ready.
 fn find_next(waiting: [Size], waits_for: [BitSet], survivors: Survivors) -> Int {
+  claim 0 <= result < waiting.size
+  claim every earlier in waiting[..result] { not waits_for[waiting[result]].has(earlier) }
+
   scores = waiting.map(test => survivors.group_score(test, waits_for[test]))
   var best = find_best(scores, _ => true) else panic("a test is waiting")
 
@@ -102,12 +126,22 @@ pub fn propose(current: [Size], needs: [List<Size>], samples: [Sample]) -> List<
   var draft = Draft.new(needs), waiting = copy current
   var waits_for = all_prerequisites(current, needs), survivors = Survivors.new(samples, needs.size)
   while not waiting.is_empty() {
+    invariant draft.needs == needs and waits_for.size == needs.size
+    invariant draft.order.size + waiting.size == needs.size
+    invariant waiting.all_distinct(test => test)
+    invariant every test in waiting { test < needs.size and not draft.order.has(test) }
+    invariant every at, test in waiting {
+      every needed in needs[test] {
+        draft.order.has(needed) or (waiting[..at].has(needed) and waits_for[test].has(needed))
+      }
+    }
+
     decreases waiting.size
 
     test = waiting.remove(find_next(waiting, waits_for, survivors))
-    draft.place(test)  // allow(slow-guard): It only looks at this test's direct prerequisites.
+    draft.place(test)
     survivors.keep_passed_by(test)
-    for later in waiting { waits_for[later].remove(test) }
+    forget(edit waits_for, test)
   }
 
   draft.finish()

@@ -36,14 +36,15 @@ pub fn Draft.new(needs: [List<Size>]) -> Draft {
   Draft { needs, order: [], is_placed: List.filled(needs.size, false) }
 }
 
-pub fn Draft.has(self, test: Size) -> Bool { @is_placed[test] }
+fn Draft.has(self, test: Size) -> Bool { @is_placed[test] }
 
-pub fn Draft.is_ready(self, test: Size) -> Bool {
+fn Draft.is_ready(self, test: Size) -> Bool {
   not @has(test) and @needs[test].all(needed => @has(needed))
 }
 
 pub fn Draft.place(edit self, test: Size) {
-  require @is_ready(test)
+  proved require test < @needs.size and not @order.has(test)
+  proved require every needed in @needs[test] { @order.has(needed) }
   claim @needs == old @needs and @order == old @order + [test]
 
   @order.push(test)
@@ -51,7 +52,7 @@ pub fn Draft.place(edit self, test: Size) {
 }
 
 pub fn Draft.finish(take self) -> List<Size> {
-  require @order.size == @needs.size
+  proved require @order.size == @needs.size
   claim is_allowed(result, old @needs)
 
   proof pigeonhole_in_range(@order, test => test, 0, @needs.size)
@@ -64,7 +65,8 @@ pub fn first_order(needs: [List<Size>]) -> List<Size> fails Cycle {
 
   var draft = Draft.new(needs), waiting = List.filled_by(needs.size, test => Size(test))
   while not waiting.is_empty() {
-    invariant draft.needs == needs
+    invariant draft.needs == needs and draft.order.size + waiting.size == needs.size
+    invariant every test in waiting { test < needs.size }
     decreases waiting.size
 
     at = waiting.find_where(test => draft.is_ready(test)) else fail find_cycle(draft, waiting[0])
