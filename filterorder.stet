@@ -5,7 +5,7 @@ pub module
 import random
 import ./greedy
 import ./precedence { is_allowed }
-import ./runner
+import ./runner { ask }
 import ./window { Window, cost_on_samples }
 
 // A test's cost on one item, in any unit that all of the tests share. It can't be negative.
@@ -172,22 +172,25 @@ pub fn Chain.passes<Name: Equal + Copy + Owned, E>(
   edit self,
   run: fn(Name) -> Verdict fails E,
 ) -> Bool fails E {
-  claim if succeeds {
-    result == every runner.ask(_, _) returned verdict { verdict.passed }
-  }
-
-  claim if succeeds and result {
-    every test in 0..@tests.size {
-      any runner.ask(asked, _) returned _ { asked == test }
-    }
-  }
-
-  if @draw_for_sample() { return @sample(run) }
-  runner.until_rejected(@current, @needs, test => run(@tests[test]))
+  is_sampled = @draw_for_sample()
+  @judge(is_sampled, run)
 }
 
-// Taking every nth item would only ever see one phase of a stream that repeats.
-fn Chain.draw_for_sample(edit self) -> Bool { @rng.below(@options.sample_one_in) == 0 }
+// Like `passes`, but a test's cost is the time that it takes, in microseconds. Pass
+// `() => Clock.monotonic()` for `now`, which is only called for sampled items.
+pub fn Chain.passes_timed<Name: Equal + Copy + Owned, E>(
+  edit self,
+  now: fn() -> MonotonicTime,
+  run: fn(Name) -> Bool fails E,
+) -> Bool fails E {
+  is_sampled = @draw_for_sample()
+  @judge(is_sampled, name => {
+    if not is_sampled { return Verdict { passed: run(name), cost: 0 } }
+    start = now()
+    passed = run(name)
+    Verdict { passed, cost: (now() - start).micros() }
+  })
+}
 
 // Gives the same answer as `passes`, but always samples the item: every test whose prerequisites
 // pass is run, and the verdicts go in the window. If `run` fails, nothing is recorded.
@@ -195,7 +198,50 @@ pub fn Chain.sample<Name: Equal + Copy + Owned, E>(
   edit self,
   run: fn(Name) -> Verdict fails E,
 ) -> Bool fails E {
-  claim if fails { identical(self, old self) }
+  @judge(true, run)
+}
+
+// Taking every nth item would only ever see one phase of a stream that repeats.
+fn Chain.draw_for_sample(edit self) -> Bool { @rng.below(@options.sample_one_in) == 0 }
+
+// Every item comes through here. In the claims, a call of `ask` is a run of one test.
+fn Chain.judge<Name: Equal + Copy + Owned, E>(
+  edit self,
+  is_sampled: Bool,
+  run: fn(Name) -> Verdict fails E,
+) -> Bool fails E {
+  // An item passes only if every test ran and passed it, and is rejected only if one rejected it.
+  claim if succeeds {
+    result == every ask(_, _) returned verdict { verdict.passed }
+  }
+
+  claim if succeeds and result {
+    every test in 0..@tests.size {
+      any ask(asked, _) returned _ { asked == test }
+    }
+  }
+
+  // A test only runs after its prerequisites have passed, and never runs twice.
+  claim before ask(test, _) {
+    every needed in (old @needs)[test] {
+      any ask(asked, _) returned verdict { asked == needed and verdict.passed }
+    }
+  }
+
+  claim before ask(test, _) {
+    every ask(earlier, _) returned _ { earlier != test }
+  }
+
+  // Only a sampled item goes on after a rejection.
+  claim before ask(_, _) {
+    is_sampled or every ask(_, _) returned verdict { verdict.passed }
+  }
+
+  claim if fails or not is_sampled { identical(self, old self) }
+
+  if not is_sampled {
+    return runner.until_rejected(@current, @needs, test => run(@tests[test]))
+  }
 
   verdicts = runner.all_runnable(@current, @needs, test => run(@tests[test]))
   passed = verdicts.all(verdict => verdict.passed)

@@ -134,3 +134,31 @@ test "a greedy order that would cost more isn't adopted" {
   expect chain.window.cost(proposed) == 16 and chain.window.cost(chain.current) == 15
   expect chain.order() == ["b", "c", "a"]
 }
+
+test "timed tests are ordered by how long they take, and only samples read the clock" {
+  var chain = Chain.new(Check.all, options: Options { sample_one_in: 4, review_every: 5 })
+  var readings = 0
+  for item in 0..100 {
+    passed = chain.passes_timed(
+      () => {
+        readings += 1
+        Clock.monotonic()
+      },
+      check => {
+        _ = Timer.sleep(match check {
+          :parses => 30ms
+          :has_price => 20ms
+          :in_stock => 10ms
+        })
+
+        item % 2 == 0
+      },
+    )
+
+    expect passed == (item % 2 == 0)
+  }
+
+  expect chain.order()[0] == :in_stock
+  expect readings == 2 * 3 * chain.sample_count and chain.sample_count < 40
+  expect chain.window.samples[0].map(verdict => verdict.cost) == [30_000, 20_000, 10_000]
+}

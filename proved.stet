@@ -24,6 +24,17 @@ pub fn passes_if_every_test_does(edit chain: Chain<Int>, item: Item) -> Bool {
   chain.passes(name => item.verdict(name))
 }
 
+// The same goes for timed tests, whatever the clock says.
+pub fn passes_timed_if_every_test_does(edit chain: Chain<Int>, item: Item) -> Bool {
+  claim every runner.ask(test, _) returned verdict {
+    test < (old chain.tests).size and verdict.passed == item.passes((old chain.tests)[test])
+  }
+
+  claim (succeeds and result) == (old chain.tests).all(name => item.passes(name))
+
+  chain.passes_timed(() => Clock.monotonic(), name => item.verdict(name).passed)
+}
+
 // Whatever items a chain has seen, its order has the tests and the rules that the user declared.
 pub fn order_after(
   tests: [Int],

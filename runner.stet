@@ -32,7 +32,17 @@ pub fn until_rejected<E>(
     every ask(_, _) returned verdict { verdict.passed }
   }
 
-  for test in order {
+  claim if succeeds and result {
+    every test in 0..needs.size {
+      any ask(asked, _) returned _ { asked == test }
+    }
+  }
+
+  for at, test in order {
+    invariant every done in order[..at] {
+      any ask(asked, _) returned _ { asked == done }
+    }
+
     if not ask(test, run).passed { return false }
   }
 
