@@ -1,0 +1,34 @@
+// Runs long streams and long chains through a built program, and prints how long they take.
+import filterorder { Chain, Options, Prerequisite, Verdict }
+
+// Only the last test rejects anything, so it has to move to the front, behind its prerequisites.
+// With `is_linked`, each test in the second half needs the one before it.
+fn run(test_count: Size, item_count: Int, is_linked: Bool, options: Options = Options {}) {
+  tests = List.filled_by(test_count, test => Int(test))
+  last = test_count - 1
+  leader = if is_linked { test_count / 2 } else { last }
+  rules = tests[leader..last].map(first => Prerequisite { first, then: first + 1 })
+  start = Clock.monotonic()
+  var chain = Chain.new(tests, rules, options), passed = 0
+  for item in 0..item_count {
+    passed += Int(chain.passes(test => Verdict { passed: test != last or item % 10 == 0, cost: 1 }))
+  }
+
+  if passed != item_count / 10 { panic("{passed} items passed") }
+  if chain.order()[0] != leader { panic("the order didn't adapt") }
+  Console.print(
+    "{test_count} tests, {rules.size} prerequisites, {item_count} items: {Clock.monotonic() - start}"
+  )
+}
+
+fn main() {
+  run(10, 10_000_000, false)
+  run(100, 1_000_000, true)
+  run(1000, 20_000, false)
+  run(1000, 20_000, true)
+  run(10, 1_000_000, false, Options {
+    sample_one_in: 1,
+    window_size: 500_000,
+    review_every: 250_000,
+  })
+}
