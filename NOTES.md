@@ -10,3 +10,11 @@
 3. If my tests have no side effects, an item passes exactly when all of them pass it, whatever the order and whether or not it's sampled.
 4. The order only changes to one that costs less on the sampled window, by at least the saving that I asked for.
 5. No test runs twice on one item, and an item that isn't sampled stops at its first rejection.
+
+## Other rules
+- The first order is the user's list, except that a test waits until its prerequisites are in.
+- Tests that the window can't tell apart keep their current order. That includes those that reject none of the survivors, whatever they cost.
+- A saving of exactly `min_saving_percent` is enough, but a saving of nothing never is.
+- Items are sampled at random and not at a fixed interval, so a stream that repeats can't hide a phase. The same seed samples the same items.
+- A review uses whatever the window holds, even if it isn't full. Switching doesn't empty it.
+- A prerequisite may be declared twice. A test that's its own prerequisite is a cycle.

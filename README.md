@@ -1,2 +1,76 @@
 # filterorder
-A Stet package that reorders a chain of tests as their costs and rejection rates change.
+When every item has to pass several tests, their order decides how much work is wasted. This Stet package finds a good order as items go by, and changes it when the costs or the rejection rates do. It notices tests that reject the same items, and keeps to the prerequisites that you declare.
+
+Add it with `stet add PATH/TO/filterorder local/filterorder`.
+
+```stet
+import local/filterorder { Chain, Prerequisite, Verdict }
+
+table Check | cost: Int {
+  has_at      | 2
+  is_dot_org  | 5
+  is_short    | 1
+}
+
+fn Check.accepts(self, address: Str) -> Bool {
+  match self {
+    :has_at => address.has('@')
+    :is_dot_org => address.split('@').list()[1].ends_with(".org")  // This needs the @.
+    :is_short => address.size <= 20
+  }
+}
+
+fn main() {
+  var chain = Chain<Check>.new(Check.all, [Prerequisite { first: :has_at, then: :is_dot_org }])
+  var kept = 0
+  for _ in 0..10_000 {
+    for address in ["ann@example.org", "nobody", "a.very.long.name@example.org"] {
+      if chain.passes(check => Verdict { passed: check.accepts(address), cost: check.cost }) {
+        kept += 1
+      }
+    }
+  }
+
+  Console.print("{kept} {chain.order()}")  // 10000 [is_short, has_at, is_dot_org]
+}
+```
+
+demo/main.stet screens a day of comments whose abuse keeps changing, at under a third of the cost of the order that its tests were written in. Build it with `stet build demo/main.stet -o tmp/demo`.
+
+## Calls
+| Call | What it does |
+|-|-|
+| `Chain.new(tests, prerequisites, options)` | Starts a chain. A test's name can be a variant's case, a Text or a number. It fails on a duplicate name, an unknown name or a cycle. |
+| `passes(run)` | Says whether an item passes. `run` applies the named test, and returns its verdict and its cost, a whole number of 0 or more in any unit. |
+| `passes_timed(() => Clock.monotonic(), run)` | The same, but `run` returns a Bool and the cost is the time taken. Only sampled items read the clock. It counts microseconds, so for quicker tests give `passes` an estimate. |
+| `sample(run)` | Like `passes`, but always samples. Use it to train a chain on known items, or if you run most items yourself in `order()`. |
+| `order()` | Returns the current order. |
+| `tests`, `sample_count`, `switch_count` | Your list, how many items were sampled, and how many times the order changed. |
+
+| Option | Default | Meaning |
+|-|-|-|
+| `sample_one_in` | 64 | On average, one item in this many is sampled. |
+| `window_size` | 256 | How many of the latest samples are kept. |
+| `review_every` | 32 | How many samples come between reviews of the order. |
+| `min_saving_percent` | 5 | How much less a new order has to cost on the window. |
+| `seed` | 0 | Decides which items are sampled. |
+
+With these, the first review comes after about 2,000 items, and the window spans about 16,000. For a few slow items, lower `sample_one_in` and `review_every`.
+
+**Declare every prerequisite.** A test may be moved ahead of any other, and a sampled item goes on after a rejection. So if one test relies on another having passed, say so. If `run` fails, the call fails, so a test that can fail may do so on an item that another order would simply have rejected.
+
+## How it chooses
+A sampled item meets every test whose prerequisites pass. At a review, the first test is the one that rejects the most of the window for its cost. The second is chosen the same way from the samples that survive the first, and so on. A test is scored together with the prerequisites that it still waits for, so a parser that rejects nothing moves up if what it unlocks is worth it. This is greedy, and needn't find the best order.
+
+A chain of ten tests adds about 20 ns to an item, including its samples and reviews. A review's time grows with the square of the number of tests, or with the cube if they form one long line of prerequisites. With 1,000 tests, it takes a few milliseconds, or 50 ms if 500 of them are in a line.
+
+## What's proved
+- Every order has each test exactly once, after its prerequisites.
+- A test only runs on an item after its prerequisites have passed it, and never twice, even while sampling. An item that isn't sampled stops at its first rejection.
+- If the tests have no side effects, an item passes exactly when all of them pass it, whatever the order and whether or not it's sampled.
+- The order only changes to one that costs less on the window, by at least `min_saving_percent`.
+- A sample has the verdict and cost of each test that ran, and only skips a test if a prerequisite didn't pass. A full window forgets its oldest sample. A call that fails records nothing.
+
+The proofs are checked with numbers as names and any table of verdicts as the tests, and they cover calls that don't panic.
+
+These are only tested, against a model, a plain version of the greedy rule and examples: which order is proposed, that a worthwhile one is adopted at the next review, that each sample reaches the window, the rate of sampling, the timing of tests, and which lists `Chain.new` accepts and refuses. A negative cost or an option out of range panics where it's written, and `Cost.of`, `Count.of` and `Percent.of` check a number from outside.

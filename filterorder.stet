@@ -1,4 +1,10 @@
 // Reorders a chain of tests as their costs and rejection rates change.
+//
+//     var chain = Chain.new(Check.all, [Prerequisite { first: :has_at, then: :short_domain }])
+//     is_good = chain.passes(check => Verdict { passed: check.accepts(item), cost: check.cost })
+//
+// A few items are sampled, which runs all of their runnable tests. From the latest samples, the
+// chain ranks each test by what it rejects among the survivors of the earlier ones.
 
 pub module
 
@@ -27,7 +33,7 @@ pub data Options {
   // How many of the latest samples are kept. More give steadier orders, and fewer adapt sooner.
   window_size: Count = 256,
 
-  // The order is reconsidered after this many samples, and again after each as many more.
+  // The order is reconsidered each time that this many more items have been sampled.
   review_every: Count = 32,
 
   // A new order has to save this much of what the current one costs on the window. Even at 0, it

@@ -35,6 +35,17 @@ pub fn passes_timed_if_every_test_does(edit chain: Chain<Int>, item: Item) -> Bo
   chain.passes_timed(() => Clock.monotonic(), name => item.verdict(name).passed)
 }
 
+// And for an item that the user chooses to sample.
+pub fn sample_passes_if_every_test_does(edit chain: Chain<Int>, item: Item) -> Bool {
+  claim every runner.ask(test, _) returned verdict {
+    test < (old chain.tests).size and verdict.passed == item.passes((old chain.tests)[test])
+  }
+
+  claim (succeeds and result) == (old chain.tests).all(name => item.passes(name))
+
+  chain.sample(name => item.verdict(name))
+}
+
 // Whatever items a chain has seen, its order has the tests and the rules that the user declared.
 pub fn order_after(
   tests: [Int],
