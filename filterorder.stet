@@ -49,14 +49,14 @@ pub type SetupError<Name> =
   | unknown(Name)      // A prerequisite names a test that isn't in the list.
   | cycle(List<Name>)  // Each has to come before the next, and the last before the first.
 
-SetupError<Name: Shown> is Shown {
+SetupError<Name: Shown + Copy> is Shown {
   fn text(self) -> Text {
     match self {
       :duplicate(name) => "the test {name} is listed twice"
       :unknown(name) => "a prerequisite names {name}, which isn't one of the tests"
       :cycle(names) => {
-        steps = names.map(name => "{name}").join(" before ")
-        "the prerequisites form a cycle: {steps} before the first again"
+        steps = (names + names.first_items(1)).map(name => "{name}").join(" before ")
+        "the prerequisites form a cycle: {steps}"
       }
     }
   }

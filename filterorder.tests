@@ -21,7 +21,7 @@ fn message(error: SetupError<Text>) -> Text { "{error}" }
 test message {
   :duplicate("a")    => "the test a is listed twice"
   :unknown("a")      => "a prerequisite names a, which isn't one of the tests"
-  :cycle(["a", "b"]) => "the prerequisites form a cycle: a before b before the first again"
+  :cycle(["a", "b"]) => "the prerequisites form a cycle: a before b before a"
 }
 
 // Puts one item through the chain, and returns the answer with the tests that ran.
