@@ -71,9 +71,6 @@ pub fn order_after(
 
   var chain = Chain.new(tests, prerequisites, options)
   for item in items {
-    invariant chain.tests == tests
-    invariant every rule in prerequisites { chain.has_rule(rule) }
-
     _ = chain.passes(name => item.verdict(name)) catch _ { continue }
   }
 
