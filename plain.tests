@@ -1,0 +1,130 @@
+// The plain version of the chain, which the tuned one has to match in every answer. It keeps each
+// sample as a list of verdicts, draws a number for each item, and finishes every proposal.
+//
+// It shares no logic with the package, and shouldn't be made to.
+import bitset { BitSet }
+import random
+import ./filterorder { Options, Verdict }
+
+// The tests are numbered from 0, and needs[test] lists those that come directly before it.
+pub type PlainChain {
+  needs: List<List<Size>>,
+  options: Options,
+  rng: random.Rng,
+  samples: List<List<Verdict>> = [],
+  pub readonly order: List<Size>,
+  pub readonly sample_count: Int = 0,
+  pub readonly switch_count: Int = 0,
+}
+
+pub fn PlainChain.new(first_order: [Size], needs: [List<Size>], options: Options) -> PlainChain {
+  PlainChain { needs, options, rng: random.new(options.seed), order: first_order }
+}
+
+pub fn PlainChain.passes<E>(edit self, run: fn(Size) -> Verdict fails E) -> Bool fails E {
+  if @rng.below(@options.sample_one_in) == 0 { return @sample(run) }
+  for test in @order {
+    if not run(test).passed { return false }
+  }
+
+  true
+}
+
+pub fn PlainChain.sample<E>(edit self, run: fn(Size) -> Verdict fails E) -> Bool fails E {
+  var verdicts = List.filled(@needs.size, Verdict { passed: false, cost: 0 })
+  for test in @order {
+    if @needs[test].all(needed => verdicts[needed].passed) { verdicts[test] = run(test) }
+  }
+
+  if @samples.size == @options.window_size { _ = @samples.remove(0) }
+  @samples.push(verdicts)
+  @sample_count += 1
+  if @sample_count % @options.review_every == 0 { @review() }
+  verdicts.all(verdict => verdict.passed)
+}
+
+fn PlainChain.review(edit self) {
+  proposed = plain_propose(@order, @needs, @samples)
+  before = plain_cost(@order, @samples)
+  saving = before - plain_cost(proposed, @samples)
+  if saving > 0 and saving * 100 >= before * @options.min_saving_percent {
+    @order = proposed
+    @switch_count += 1
+  }
+}
+
+pub fn plain_cost(order: [Size], samples: [List<Verdict>]) -> i128 {
+  var total: i128 = 0
+  for sample in samples {
+    for test in order {
+      total += sample[test].cost
+      if not sample[test].passed { break }
+    }
+  }
+
+  total
+}
+
+type Score { stopped: Int = 0, cost: i128 = 0 }
+
+fn Score.beats(self, other: Score) -> Bool {
+  if other.stopped == 0 { return @stopped > 0 }
+  i128(@stopped) * other.cost > i128(other.stopped) * @cost
+}
+
+fn tally(edit scores: [Score], sample: [Verdict], sign: Int) {
+  for test, verdict in sample {
+    scores[test].stopped += sign * Int(not verdict.passed)
+    scores[test].cost += sign * verdict.cost
+  }
+}
+
+// Returns the position of the best score that's eligible, or of the first of those that tie.
+fn find_best(scores: [Score], is_eligible: fn(Int) -> Bool) -> Int? {
+  var best: Int? = none
+  for at, score in scores {
+    if not is_eligible(at) { continue }
+    if best is some(leader) and not score.beats(scores[leader]) { continue }
+    best = at
+  }
+
+  best
+}
+
+pub fn plain_propose(current: [Size], needs: [List<Size>], samples: [List<Verdict>]) -> List<Size> {
+  var waits_for = List.filled(needs.size, BitSet.new())
+  for test in current {
+    var set = BitSet.of(needs[test])
+    for needed in needs[test] { set.add_all(waits_for[needed]) }
+    waits_for[test] = set
+  }
+
+  var scores = List.filled(needs.size, Score {}), is_alive = List.filled(samples.size, true)
+  for sample in samples { tally(edit scores, sample, 1) }
+
+  var order = List<Size>(), waiting = copy current
+  while not waiting.is_empty() {
+    groups = waiting.map(test => {
+      var group = scores[test]
+      for other in waits_for[test].iter() { group.cost += scores[other].cost }
+      group
+    })
+
+    var best = find_best(groups, _ => true) else panic("a test is waiting")
+    while find_best(groups, at => waits_for[waiting[best]].has(waiting[at])) is some(inner) {
+      best = inner
+    }
+
+    test = waiting.remove(best)
+    order.push(test)
+    for edit set in waits_for { set.remove(test) }
+    for at, sample in samples {
+      if is_alive[at] and not sample[test].passed {
+        is_alive[at] = false
+        tally(edit scores, sample, -1)
+      }
+    }
+  }
+
+  order
+}

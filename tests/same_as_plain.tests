@@ -1,0 +1,125 @@
+// Gives the same streams to the chain and to its plain version, which must never differ.
+import filterorder { Chain, Options, Prerequisite, Verdict }
+import random
+import ../plain { PlainChain }
+
+data Broken {}
+
+// What each test would say about the item, and which test would fail on it instead, if any.
+data Item { verdicts: List<Verdict>, breaks: Size? }
+
+fn Item.run(self, test: Size, edit ran: List<Size>) -> Verdict {
+  ran.push(test)
+  if @breaks == test { fail Broken {} }
+  @verdicts[test]
+}
+
+type Pair { tuned: Chain<Size>, plain: PlainChain }
+
+// The tests are listed in a random order, and each may need a few with lower numbers.
+fn Pair.new(edit rng: random.Rng, test_count: Size, options: Options) -> Pair {
+  most_needs = rng.below(4)
+  needs = List.filled_by(test_count, test => {
+    List.filled_by(
+      if test == 0 { 0 } else { rng.between(0, most_needs) },
+      _ => Size(rng.below(test)),
+    )
+  })
+
+  var tests = List.filled_by(test_count, test => Size(test))
+  rng.shuffle(edit tests)
+  rules = tests.flat_map(then => needs[then].map(first => Prerequisite<Size> { first, then }))
+  tuned = Chain.new(tests, rules, options)
+  plain = PlainChain.new(tuned.order(), needs, options)
+  Pair { tuned, plain }
+}
+
+fn Pair.compare(edit self, item: Item, is_forced: Bool) {
+  var tuned_ran = List<Size>(), plain_ran = List<Size>()
+  tuned: Bool? = {
+    if is_forced {
+      @tuned.sample(test => item.run(test, edit tuned_ran))
+    } else {
+      @tuned.passes(test => item.run(test, edit tuned_ran))
+    }
+  } catch _ {
+    none
+  }
+
+  plain: Bool? = {
+    if is_forced {
+      @plain.sample(test => item.run(test, edit plain_ran))
+    } else {
+      @plain.passes(test => item.run(test, edit plain_ran))
+    }
+  } catch _ {
+    none
+  }
+
+  expect tuned == plain and tuned_ran == plain_ran
+  expect @tuned.order() == @plain.order
+  expect @tuned.sample_count == @plain.sample_count and @tuned.switch_count == @plain.switch_count
+}
+
+// Tests that watch the same one of the item's three traits tend to reject the same items.
+data Habit { watches: Int, limit: F64, least_cost: Size, most_cost: Int }
+
+// Small costs make ties, and the others are at the edges of a byte, a word and an Int.
+const cost_limits = [0, 1, 3, 40, 40, 127, 128, 255, 256, 32_768, 1 << 32, Int.max_value() - 1]
+
+fn random_habits(edit rng: random.Rng, test_count: Size) -> List<Habit> {
+  most_cost = rng.choice(cost_limits) else 0
+  strictness = rng.float()
+  List.filled_by(test_count, _ => {
+    least_cost = rng.between(0, min(most_cost, 40))
+    Habit {
+      watches: rng.below(3),
+      limit: rng.float() * strictness,
+      least_cost,
+      most_cost: if rng.chance(0.5) { least_cost } else { most_cost },
+    }
+  })
+}
+
+fn random_item(edit rng: random.Rng, habits: [Habit]) -> Item {
+  traits = [rng.float(), rng.float(), rng.float()]
+  verdicts = habits.map(habit => Verdict {
+    passed: traits[habit.watches] >= habit.limit or rng.chance(0.3),
+    cost: rng.between(habit.least_cost, habit.most_cost),
+  })
+
+  Item { verdicts, breaks: Size.of(rng.below(20 * habits.size + 1)) }
+}
+
+fn compare_stream(edit rng: random.Rng, test_count: Size, item_count: Int, options: Options) {
+  var pair = Pair.new(edit rng, test_count, options), habits = List<Habit>()
+  for at in 0..item_count {
+    if at % (item_count / 4) == 0 { habits = random_habits(edit rng, test_count) }
+    pair.compare(random_item(edit rng, habits), is_forced: rng.chance(0.1))
+  }
+}
+
+test "short chains with any options" (seed: Int) {
+  var rng = random.new(seed)
+  options = Options {
+    sample_one_in: rng.between(1, 3),
+    window_size: rng.between(1, 70),
+    review_every: rng.between(1, 9),
+    min_saving_percent: rng.choice([0, 0, 5, 20, 100]) else 0,
+    seed,
+  }
+
+  compare_stream(edit rng, rng.below(9), 120, options)
+}
+
+test "a long chain with a window of the usual size" {
+  set_time_limit(120s)
+  var rng = random.new(each(0..4))
+  compare_stream(edit rng, 70, 600, Options { sample_one_in: 1, min_saving_percent: 1 })
+}
+
+test "the default options" {
+  set_time_limit(120s)
+  var rng = random.new(5)
+  compare_stream(edit rng, 12, 20_000, Options {})
+}
