@@ -8,6 +8,7 @@
 
 pub module
 
+import bitset { BitSet }
 import random
 import ./greedy
 import ./precedence { is_allowed }
@@ -67,6 +68,7 @@ SetupError<Name: Shown + Copy> is Shown {
 pub type Chain<Name: Equal + Copy + Owned> {
   pub readonly tests: List<Name>,  // These stay as the user listed them.
   needs: List<List<Size>>,
+  ancestors: List<BitSet>,
   current: List<Size>,
   options: Options,
   window: Window,
@@ -83,7 +85,6 @@ pub type Chain<Name: Equal + Copy + Owned> {
   claim every pub method {
     @tests == old @tests and @needs == old @needs and @options == old @options
   }
-  claim every pub method { @keeps_or_improves(old self) }
 
 // Whether this is one of the chain's prerequisites, which are kept by position.
 pub spec fn Chain.has_rule(self, rule: Prerequisite<Name>) -> Bool {
@@ -103,8 +104,8 @@ spec fn lists_rule<Name: Equal + Copy + Owned>(
 
 // If the order has changed, it costs less on the window than the earlier one, and by enough.
 spec fn Chain.keeps_or_improves(self, earlier: Chain<Name>) -> Bool {
-  before = cost_on_samples(earlier.current, @window.samples)
-  after = cost_on_samples(@current, @window.samples)
+  before = cost_on_samples(earlier.current, @window.samples())
+  after = cost_on_samples(@current, @window.samples())
   @current == earlier.current
     or (after < before and 100 * after <= (100 - earlier.options.min_saving_percent) * before)
 }
@@ -131,8 +132,17 @@ pub fn Chain.new(
     fail :cycle(cycle.tests.map(test => tests[test]))
   }
 
-  window = Window.new(options.window_size)
-  Chain { tests: copy tests, needs, current, options, window, rng: random.new(options.seed) }
+  ancestors = greedy.all_prerequisites(current, needs)
+  window = Window.new(options.window_size, tests.size)
+  Chain {
+    tests: copy tests,
+    needs,
+    ancestors,
+    current,
+    options,
+    window,
+    rng: random.new(options.seed),
+  }
 }
 
 fn needs_by_position<Name: Equal + Copy + Owned>(
@@ -244,6 +254,7 @@ fn Chain.judge<Name: Equal + Copy + Owned, E>(
   }
 
   claim if fails or not is_sampled { identical(self, old self) }
+  tested claim @keeps_or_improves(old self)
 
   if not is_sampled {
     return runner.until_rejected(@current, @needs, test => run(@tests[test]))
@@ -255,16 +266,16 @@ fn Chain.judge<Name: Equal + Copy + Owned, E>(
   passed
 }
 
-fn Chain.record(edit self, take verdicts: List<Verdict>) {
+fn Chain.record(edit self, verdicts: [Verdict]) {
   @window.add(verdicts)
   @sample_count += 1
   if @sample_count % @options.review_every == 0 { @review() }
 }
 
 fn Chain.review(edit self) {
-  proposed = greedy.propose(@current, @needs, @window.samples)
+  proposed = greedy.propose(@current, @needs, @ancestors, @window)
   if is_worthwhile(@window.cost(@current), @window.cost(proposed), @options.min_saving_percent) {
-    @current = proposed
+    @current = precedence.checked(proposed, @needs)
     @switch_count += 1
   }
 }

@@ -72,7 +72,7 @@ test "a test's failure reaches the caller, and leaves no partial sample" {
     Verdict { passed: true, cost: 1 }
   }) fails Unreachable {}
 
-  expect chain.sample_count == 0 and chain.window.samples.is_empty()
+  expect chain.sample_count == 0 and chain.window.size == 0
 }
 
 test "each phase of a repeating stream is sampled at about the rate that was asked for" {
@@ -130,7 +130,7 @@ test "a greedy order that would cost more isn't adopted" {
     _ = chain.sample(name => Verdict { passed: not item.contains(name), cost: 1 })
   }
 
-  proposed = greedy.propose(chain.current, chain.needs, chain.window.samples)
+  proposed = greedy.propose(chain.current, chain.needs, chain.ancestors, chain.window)
   expect chain.window.cost(proposed) == 16 and chain.window.cost(chain.current) == 15
   expect chain.order() == ["b", "c", "a"]
 }
@@ -160,5 +160,5 @@ test "timed tests are ordered by how long they take, and only samples read the c
 
   expect chain.order()[0] == :in_stock
   expect readings == 2 * 3 * chain.sample_count and chain.sample_count < 40
-  expect chain.window.samples[0].map(verdict => verdict.cost) == [30_000, 20_000, 10_000]
+  expect chain.window.sample_in(0).map(verdict => verdict.cost) == [30_000, 20_000, 10_000]
 }

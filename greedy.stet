@@ -8,54 +8,16 @@
 // still waits for, and if that group is the best, one of those goes next.
 
 import bitset { BitSet }
-import ./precedence { Draft, is_allowed }
-import ./window { Sample }
-
-// What a test, or a group of them, did to the surviving samples.
-type Score { stopped: Int = 0, cost: i128 = 0 }
+import ./window { Score, Selection, Window }
 
 // Compares `stopped / cost` exactly. Stopping nothing is worst, even if it's free.
-fn Score.beats(self, other: Score) -> Bool {
-  if other.stopped == 0 { return @stopped > 0 }
-  i128(@stopped) * other.cost > i128(other.stopped) * @cost
-}
-
-// The samples that every test placed so far has passed, and each test's score on them. A test's
-// `stopped` includes the samples on which it was skipped, since one of its group rejected those.
-type Survivors { samples: [Sample], is_alive: List<Bool>, scores: List<Score> }
-
-fn Survivors.new(samples: [Sample], test_count: Size) -> Survivors {
-  var scores = List.filled(test_count, Score {})
-  for sample in samples { tally(edit scores, sample, 1) }
-  Survivors { samples, is_alive: List.filled(samples.size, true), scores }
-}
-
-fn Survivors.keep_passed_by(edit self, test: Size) {
-  for at, sample in @samples {
-    if @is_alive[at] and not sample[test].passed {
-      @is_alive[at] = false
-      tally(edit @scores, sample, -1)
-    }
-  }
-}
-
-// Adds a sample to the scores, or takes it away if the sign is -1.
-fn tally(edit scores: [Score], sample: Sample, sign: Int) {
-  for test, verdict in sample {
-    scores[test].stopped += sign * Int(not verdict.passed)
-    scores[test].cost += sign * verdict.cost
-  }
-}
-
-// Scores a test together with the others that would have to run first.
-fn Survivors.group_score(self, test: Size, others: BitSet) -> Score {
-  var score = @scores[test]
-  for other in others.iter() { score.cost += @scores[other].cost }
-  score
+fn beats(score: Score, other: Score) -> Bool {
+  if other.stopped == 0 { return score.stopped > 0 }
+  i128(score.stopped) * other.cost > i128(other.stopped) * score.cost
 }
 
 // Returns each test's prerequisites, with theirs too, and so on.
-fn all_prerequisites(order: [Size], needs: [List<Size>]) -> List<BitSet> {
+pub fn all_prerequisites(order: [Size], needs: [List<Size>]) -> List<BitSet> {
   claim result.size == needs.size
   claim every test in order {
     every needed in needs[test] { result[test].has(needed) }
@@ -76,24 +38,40 @@ fn all_prerequisites(order: [Size], needs: [List<Size>]) -> List<BitSet> {
   sets
 }
 
-// Takes a test that has been placed out of every group.
-fn forget(edit waits_for: [BitSet], placed: Size) {
-  claim every test, group in old waits_for {
-    every other: Size {
-      if other != placed and group.has(other) { waits_for[test].has(other) }
-    }
-  }
+// A test's score on the survivors, and what it costs with the prerequisites that it waits for. All
+// of these are 0 once it's placed, so that no group pays for it again.
+type Standing { own: Score = Score {}, group_cost: i128 = 0 }
 
-  for edit group in waits_for { group.remove(placed) }
+fn Standing.group(self) -> Score { Score { stopped: @own.stopped, cost: @group_cost } }
+
+// A test's prerequisites are all ahead of it in `waiting`, so their group costs are known in time.
+fn add_up_groups(
+  waiting: [Size],
+  needs: [List<Size>],
+  ancestors: [BitSet],
+  edit standings: [Standing],
+) {
+  for test in waiting {
+    var cost = standings[test].own.cost
+    match needs[test] {
+      [] => {}
+      [only] => cost += standings[only].group_cost
+      else => {
+        for other in ancestors[test].iter() { cost += standings[other].own.cost }
+      }
+    }
+
+    standings[test].group_cost = cost
+  }
 }
 
-// Returns the position of the best score that's eligible, or of the first of those that tie.
-fn find_best(scores: [Score], is_eligible: fn(Int) -> Bool) -> Int? {
-  var best: Int? = none
-  for at, score in scores {
-    if not is_eligible(at) { continue }
-    if best is some(leader) and not score.beats(scores[leader]) { continue }
-    best = at
+// Returns the position of the best group that's eligible, or of the first of those that tie.
+fn find_best(waiting: [Size], standings: [Standing], is_eligible: fn(Size) -> Bool) -> Int? {
+  var best: Int? = none, leader = Score {}
+  for at, test in waiting {
+    if is_eligible(test) and (best is none or beats(standings[test].group(), leader)) {
+      (best, leader) = (at, standings[test].group())
+    }
   }
 
   best
@@ -101,48 +79,48 @@ fn find_best(scores: [Score], is_eligible: fn(Int) -> Bool) -> Int? {
 
 // Returns the position in `waiting` of the test to place next. It narrows the choice to the best
 // group, then to the best group inside that one, and so on until it reaches a test that's ready.
-fn find_next(waiting: [Size], waits_for: [BitSet], survivors: Survivors) -> Int {
+fn find_next(waiting: [Size], ancestors: [BitSet], standings: [Standing]) -> Int {
   claim 0 <= result < waiting.size
-  claim every earlier in waiting[..result] { not waits_for[waiting[result]].has(earlier) }
 
-  scores = waiting.map(test => survivors.group_score(test, waits_for[test]))
-  var best = find_best(scores, _ => true) else panic("a test is waiting")
-
-  // A test's prerequisites are all ahead of it in `waiting`.
-  while find_best(scores[..best], at => waits_for[waiting[best]].has(waiting[at])) is some(inner) {
+  var best = find_best(waiting, standings, _ => true) else panic("a test is waiting")
+  while not ancestors[waiting[best]].is_empty() {
     decreases best
 
-    best = inner
+    group = ancestors[waiting[best]]
+    best = find_best(waiting[..best], standings, test => group.has(test)) else break
   }
 
   best
 }
 
 // Tests keep their current order where the samples can't tell them apart.
-pub fn propose(current: [Size], needs: [List<Size>], samples: [Sample]) -> List<Size> {
-  proved require is_allowed(current, needs)
-  claim is_allowed(result, needs)
+pub simd fn propose(
+  current: [Size],
+  needs: [List<Size>],
+  ancestors: [BitSet],
+  window: Window,
+) -> List<Size> {
+  var survivors = window.select_all(), stopped = Selection.new()
+  var standings = List.filled(current.size, Standing {})
+  var order = List<Size>(), waiting = copy current
+  for test in waiting { standings[test].own = window.score(test, survivors) }
 
-  var draft = Draft.new(needs), waiting = copy current
-  var waits_for = all_prerequisites(current, needs), survivors = Survivors.new(samples, needs.size)
-  while not waiting.is_empty() {
-    invariant draft.needs == needs and waits_for.size == needs.size
-    invariant draft.order.size + waiting.size == needs.size
-    invariant waiting.all_distinct(test => test)
-    invariant every test in waiting { test < needs.size and not draft.order.has(test) }
-    invariant every at, test in waiting {
-      every needed in needs[test] {
-        draft.order.has(needed) or (waiting[..at].has(needed) and waits_for[test].has(needed))
-      }
-    }
-
+  // Once no test stops a survivor, the rest all tie.
+  while waiting.any(test => standings[test].own.stopped > 0) {
     decreases waiting.size
 
-    test = waiting.remove(find_next(waiting, waits_for, survivors))
-    draft.place(test)
-    survivors.keep_passed_by(test)
-    forget(edit waits_for, test)
+    add_up_groups(waiting, needs, ancestors, edit standings)
+    next = waiting.remove(find_next(waiting, ancestors, standings))
+    order.push(next)
+    standings[next] = Standing {}
+    window.split(next, edit survivors, edit stopped)
+    if stopped.is_empty() { continue }
+    for test in waiting {
+      lost = window.score(test, stopped)
+      standings[test].own.stopped -= lost.stopped
+      standings[test].own.cost -= lost.cost
+    }
   }
 
-  draft.finish()
+  order + waiting
 }

@@ -1,5 +1,16 @@
 import random
 import ./runner { Verdict }
+import ./window { Sample }
+
+fn window_of(samples: [Sample], test_count: Size) -> Window {
+  var window = Window.new(max(1, samples.size), test_count)
+  for sample in samples { window.add(sample) }
+  window
+}
+
+fn proposal(current: [Size], needs: [List<Size>], samples: [Sample]) -> List<Size> {
+  propose(current, needs, all_prerequisites(current, needs), window_of(samples, needs.size))
+}
 
 // Each row is a sample with a letter for each test: x if it rejected the item, . if it passed it,
 // and - if it was skipped.
@@ -14,44 +25,44 @@ const independent: List<List<Size>> = [[], [], []]
 
 test "tests are ranked by what they reject for their cost" {
   rows = ["x..", "x..", "x..", ".x.", ".x.", "..x"]
-  expect propose([2, 1, 0], independent, samples_of([1, 1, 1], rows)) == [0, 1, 2]
-  expect propose([0, 1, 2], independent, samples_of([9, 3, 1], rows)) == [2, 1, 0]
-  expect propose([0, 1, 2], independent, samples_of([1, 1, 0], rows)) == [2, 0, 1]
+  expect proposal([2, 1, 0], independent, samples_of([1, 1, 1], rows)) == [0, 1, 2]
+  expect proposal([0, 1, 2], independent, samples_of([9, 3, 1], rows)) == [2, 1, 0]
+  expect proposal([0, 1, 2], independent, samples_of([1, 1, 0], rows)) == [2, 0, 1]
 }
 
 test "a test gets no credit for items that an earlier one rejects" {
   samples = samples_of([1, 1, 1], ["xx.", "xx.", "xx.", "x..", "..x"])
-  expect propose([0, 1, 2], independent, samples) == [0, 2, 1]
+  expect proposal([0, 1, 2], independent, samples) == [0, 2, 1]
 }
 
 test "a test's cost only counts on the items that reach it" {
   var samples = samples_of([1, 1, 2], ["x..", "x..", ".x.", "..x"])
   samples[0][1].cost = 1000
-  expect propose([2, 1, 0], independent, samples) == [0, 1, 2]
+  expect proposal([2, 1, 0], independent, samples) == [0, 1, 2]
 }
 
 test "tests that the samples can't tell apart keep their order" {
-  expect propose([2, 0, 1], independent, []) == [2, 0, 1]
-  expect propose([2, 0, 1], independent, samples_of([0, 5, 9], ["..."])) == [2, 0, 1]
-  expect propose([2, 0, 1], independent, samples_of([0, 0, 0], ["xxx"])) == [2, 0, 1]
-  expect propose([2, 0, 1], independent, samples_of([1, 1, 1], [".x."])) == [1, 2, 0]
+  expect proposal([2, 0, 1], independent, []) == [2, 0, 1]
+  expect proposal([2, 0, 1], independent, samples_of([0, 5, 9], ["..."])) == [2, 0, 1]
+  expect proposal([2, 0, 1], independent, samples_of([0, 0, 0], ["xxx"])) == [2, 0, 1]
+  expect proposal([2, 0, 1], independent, samples_of([1, 1, 1], [".x."])) == [1, 2, 0]
 }
 
 test "a prerequisite that rejects nothing moves up if what it unlocks pays for it" {
   rows = ["...x", "...x", "...x", "x..."]
   needs: List<List<Size>> = [[], [], [1], [2]]
-  expect propose([0, 1, 2, 3], needs, samples_of([2, 2, 2, 1], rows)) == [1, 2, 3, 0]
-  expect propose([1, 2, 3, 0], needs, samples_of([2, 3, 3, 1], rows)) == [0, 1, 2, 3]
+  expect proposal([0, 1, 2, 3], needs, samples_of([2, 2, 2, 1], rows)) == [1, 2, 3, 0]
+  expect proposal([1, 2, 3, 0], needs, samples_of([2, 3, 3, 1], rows)) == [0, 1, 2, 3]
 }
 
 test "a prerequisite that has been placed isn't paid for again" {
   samples = samples_of([9, 1, 2], ["x-.", "x-.", "x-.", "x-.", "x-.", "x-.", ".x.", "..x"])
-  expect propose([2, 0, 1], [[], [0], []], samples) == [0, 1, 2]
+  expect proposal([2, 0, 1], [[], [0], []], samples) == [0, 1, 2]
 }
 
 test "the prerequisites in a group are ranked too" {
   samples = samples_of([1, 1, 1], ["..x", "..x", "..x", ".x-"])
-  expect propose([0, 1, 2], [[], [], [0, 1]], samples) == [1, 0, 2]
+  expect proposal([0, 1, 2], [[], [], [0, 1]], samples) == [1, 0, 2]
 }
 
 // The rule in SPEC.md, with nothing kept from one step to the next. No cost may be 0.
@@ -78,6 +89,6 @@ test "without prerequisites, it agrees with the plain rule" (seed: Int) {
     List.filled_by(tests.size, _ => Verdict { passed: rng.chance(0.75), cost: rng.between(1, 5) })
   })
 
-  expect propose(tests, List.filled(tests.size, List<Size>()), samples)
+  expect proposal(tests, List.filled(tests.size, List<Size>()), samples)
     == plain_greedy(tests, samples)
 }

@@ -76,6 +76,25 @@ pub fn first_order(needs: [List<Size>]) -> List<Size> fails Cycle {
   draft.finish()
 }
 
+// Returns a copy of the order, and panics if it isn't allowed.
+pub fn checked(order: [Size], needs: [List<Size>]) -> List<Size> {
+  claim is_allowed(result, needs) and result == order
+
+  if order.size != needs.size { panic("an order has each test once") }
+  var draft = Draft.new(needs)
+  for at, test in order {
+    invariant draft.needs == needs and draft.order == order[..at]
+
+    if not draft.is_ready(test) {
+      panic("an order has each test once, after its prerequisites")
+    }
+
+    draft.place(test)
+  }
+
+  draft.finish()
+}
+
 // When no test is ready, each one waits for another, so following them has to lead to a repeat.
 fn find_cycle(stuck: Draft, start: Size) -> Cycle {
   var path: List<Size> = [start]

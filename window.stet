@@ -1,35 +1,190 @@
-// Keeps the latest samples, and works out what an order would have cost on them.
+// Keeps the latest samples, and adds up what tests and orders did on them.
+//
+// A review asks about one test on many samples, so the samples are kept in blocks of 64, and a
+// block has a row for each test, with a byte for each sample. The byte holds the low 7 bits of the
+// cost, and its top bit is set if the test didn't pass. A larger cost goes on in further planes of
+// the same shape, 7 bits in each. A plane is only added once a cost needs it.
 
+import masks
 import ./runner { Verdict }
 
 // What each test said about one item, by the test's position in the user's list.
 pub type Sample = List<Verdict>
 
-// Once the window is full, the samples are a ring that starts at `oldest`.
-pub type Window { capacity: Int, pub readonly samples: List<Sample>, oldest: Size }
-  claim @samples.size <= @capacity and @oldest < @capacity
-  claim @oldest == 0 or @samples.size == @capacity
+const block_size = 64
+const digit_bits = 7
+const stop_flag = 128
 
-spec fn Window.oldest_first(self) -> [Sample] { @samples[@oldest..] + @samples[..@oldest] }
+type Row = [u8; block_size]
 
-pub fn Window.new(capacity: Int) -> Window {
+// Each sample has a slot. Once the window is full, the slots are a ring that starts at `oldest`.
+pub type Window {
+  capacity: Int,
+  test_count: Size,
+  pub readonly size: Size = 0,
+  oldest: Size = 0,
+  planes: List<List<Row>> = [[]],
+}
+  claim @size <= @capacity and @oldest < @capacity
+  claim @oldest == 0 or @size == @capacity
+  tested claim 1 <= @planes.size <= 9
+  tested claim every plane in @planes { plane.size == @size.ceil_div(block_size) * @test_count }
+
+// The samples that the bytes stand for, oldest first.
+pub spec fn Window.samples(self) -> [Sample] {
+  range_list(0, @size).map(age => @sample_in((@oldest + age) % @size))
+}
+
+pub fn Window.sample_in(self, slot: Size) -> Sample {
+  List.filled_by(@test_count, test => {
+    row = slot / block_size * @test_count + test
+    var cost = 0
+    for plane in reverse @planes { cost = cost * 128 + plane[row][slot % block_size] % 128 }
+    Verdict { passed: @planes[0][row][slot % block_size] < stop_flag, cost }
+  })
+}
+
+pub fn Window.new(capacity: Int, test_count: Size) -> Window {
   require capacity >= 1
 
-  Window { capacity, samples: [], oldest: 0 }
+  Window { capacity, test_count }
 }
 
 // Forgets the oldest sample if the window is full.
-pub fn Window.add(edit self, take sample: Sample) {
-  spec all = (old self).oldest_first() + [old sample]
+pub fn Window.add(edit self, sample: [Verdict]) {
+  require sample.size == @test_count
 
-  claim @oldest_first() == all[max(0, all.size - @capacity)..] and @capacity == old @capacity
+  spec all = (old self).samples() + [sample]
 
-  if @samples.size < @capacity {
-    @samples.push(sample)
-  } else {
-    @samples[@oldest] = sample
-    @oldest = if @oldest + 1 == @capacity { 0 } else { @oldest + 1 }
+  tested claim @samples() == all[max(0, all.size - @capacity)..]
+  claim @capacity == old @capacity
+
+  slot = @take_slot()
+  first = slot / block_size * @test_count
+  lane = slot % block_size
+  var cost_bits = 0
+  edit rows = @planes[0][first..first + sample.size]
+  for test, verdict in sample {
+    rows[test][lane] = digit(verdict.cost, 0) | u8(Int(not verdict.passed) * stop_flag)
+    cost_bits |= verdict.cost
   }
+
+  while cost_bits >> min(digit_bits * @planes.size, 63) != 0 {
+    @planes.push(List.filled(@planes[0].size, [u8(0); block_size]))
+  }
+
+  for place in 1..@planes.size {
+    for test, verdict in sample {
+      @planes[place][first + test][lane] = digit(verdict.cost, place)
+    }
+  }
+}
+
+fn digit(cost: Int, place: Int) -> u8 { u8((cost >> (digit_bits * place)) & 127) }
+
+fn Window.take_slot(edit self) -> Size {
+  if @size == @capacity {
+    slot = @oldest
+    @oldest = if slot + 1 == @capacity { 0 } else { slot + 1 }
+    return slot
+  }
+
+  if @size % block_size == 0 {
+    for edit plane in @planes { plane.grow_by(@test_count, [u8(0); block_size]) }
+  }
+
+  @size += 1
+  @size - 1
+}
+
+// Some of the samples in the block that starts at `first_row`. A lane is 255 if its sample is
+// picked, and otherwise 0.
+type Part { lanes: Row, first_row: Size }
+
+// Some of the window's samples. It has no part for a block where none is picked.
+pub type Selection { parts: List<Part> = [] }
+
+pub fn Selection.new() -> Selection { Selection {} }
+pub fn Selection.is_empty(self) -> Bool { @parts.is_empty() }
+
+inline fn has_any(lanes: Row) -> Bool { masks.bitmask_x64(k => lanes[k] >= 128) != 0 }
+
+pub inline fn Window.select_all(self) -> Selection {
+  var parts = List.filled_by(@size.ceil_div(block_size), block => {
+    Part { lanes: [255; block_size], first_row: block * @test_count }
+  })
+
+  if @size % block_size != 0 { parts[parts.size - 1].lanes[@size % block_size..].fill(0) }
+  Selection { parts }
+}
+
+// Keeps the samples that the test passed, and replaces `stopped` with the others.
+pub inline fn Window.split(self, test: Size, edit passed: Selection, edit stopped: Selection) {
+  stopped.parts.clear()
+  var kept: Size = 0
+  for at in 0..passed.parts.size {
+    Part { lanes, first_row } = passed.parts[at]
+    row = @planes[0][first_row + test]
+    var stays = [u8(0); block_size], leaves = [u8(0); block_size]
+    for k in 0..block_size {
+      leaves[k] = if row[k] >= stop_flag { lanes[k] } else { 0 }
+      stays[k] = lanes[k] ^ leaves[k]
+    }
+
+    if has_any(leaves) { stopped.parts.push(Part { lanes: leaves, first_row }) }
+    passed.parts[kept] = Part { lanes: stays, first_row }
+    kept += Int(has_any(stays))
+  }
+
+  passed.parts.truncate(kept)
+}
+
+// What a test, or a group of them, did to some samples. `stopped` includes the samples on which it
+// was skipped. The cost is an i128, since each sample's may be as large as any Int.
+pub data Score { stopped: Int = 0, cost: i128 = 0 }
+
+// Running totals of the bytes of some rows, with room for `rows_per_sum` of them.
+type Sums = [u16; block_size / 2]
+
+const rows_per_sum = 128
+
+inline fn add_row(edit sums: Sums, bytes: Row) {
+  for k in 0..block_size / 2 { sums[k] += u16(bytes[2 * k]) + u16(bytes[2 * k + 1]) }
+}
+
+inline fn total_of(sums: Sums) -> Int {
+  var total: u32 = 0
+  for k in 0..block_size / 2 { total += sums[k] }
+  total
+}
+
+pub inline fn Window.score(self, test: Size, selection: Selection) -> Score {
+  var score = score_in_plane(@planes[0], test, selection.parts)
+  for place in 1..@planes.size {
+    score.cost += score_in_plane(@planes[place], test, selection.parts).cost << (digit_bits * place)
+  }
+
+  score
+}
+
+inline fn score_in_plane(rows: [Row], test: Size, parts: [Part]) -> Score {
+  var total = 0, stopped = 0
+  for batch in parts.chunks(rows_per_sum) {
+    var sums: Sums = [0; block_size / 2]
+    for at, part in batch {
+      invariant every sum in sums { sum <= 2 * 255 * at }
+
+      row = rows[part.first_row + test]
+      var bytes = [u8(0); block_size]
+      for k in 0..block_size { bytes[k] = row[k] & part.lanes[k] }
+      add_row(edit sums, bytes)
+      stopped += masks.bitmask_x64(k => bytes[k] >= stop_flag).count_ones()
+    }
+
+    total += total_of(sums)
+  }
+
+  Score { stopped, cost: total - stop_flag * stopped }
 }
 
 // An item pays for each test in turn, up to and including the first that rejects it.
@@ -47,30 +202,42 @@ pub spec fn cost_on_samples(order: [Size], samples: [Sample]) -> Int {
   samples.sum(sample => cost_on_item(order, sample))
 }
 
-// The total is an i128, since each cost may be as large as any Int.
 pub fn Window.cost(self, order: [Size]) -> i128 {
-  claim result == cost_on_samples(order, @samples)
+  tested claim result == cost_on_samples(order, @samples())
 
-  var total: i128 = 0
-  for at, sample in @samples {
-    invariant total == cost_on_samples(order, @samples[..at])
-
-    total += replay(order, sample)
-  }
-
-  total
+  var selection = @select_all()
+  @replay(order, edit selection)
 }
 
-fn replay(order: [Size], sample: [Verdict]) -> i128 {
-  claim result == cost_on_item(order, sample)
-
+// Returns what the order costs on these samples, and keeps those that pass all of it.
+pub simd fn Window.replay(self, order: [Size], edit selection: Selection) -> i128 {
   var total: i128 = 0
-  for at, test in order {
-    invariant total + cost_on_item(order[at..], sample) == cost_on_item(order, sample)
+  for edit part in selection.parts {
+    flags = @planes[0][part.first_row..][..@test_count]
+    start = part.lanes
+    for place, plane in @planes {
+      rows = plane[part.first_row..][..@test_count]
+      var lanes = start
+      for batch in order.chunks(rows_per_sum) {
+        var sums: Sums = [0; block_size / 2]
+        for at, test in batch {
+          invariant every sum in sums { sum <= 2 * 255 * at }
 
-    total += sample[test].cost
-    if not sample[test].passed { break }
+          var bytes = [u8(0); block_size]
+          for k in 0..block_size { bytes[k] = rows[test][k] & lanes[k] & 127 }
+          add_row(edit sums, bytes)
+          for k in 0..block_size {
+            lanes[k] = if flags[test][k] >= stop_flag { 0 } else { lanes[k] }
+          }
+        }
+
+        total += i128(total_of(sums)) << (digit_bits * place)
+      }
+
+      part.lanes = lanes
+    }
   }
 
+  selection.parts.retain(part => has_any(part.lanes))
   total
 }

@@ -1,11 +1,14 @@
+import random
+import ./plain { plain_cost }
+
 test "a full window forgets its oldest samples" {
-  var window = Window.new(2)
+  var window = Window.new(2, 1)
   for cost in 1..=5 { window.add([Verdict { passed: true, cost }]) }
-  expect window.samples.map(sample => sample[0].cost).sorted() == [4, 5]
+  expect [0, 1].map(slot => window.sample_in(slot)[0].cost).sorted() == [4, 5]
 }
 
 test "an order pays for each item up to its first rejection" {
-  var window = Window.new(9)
+  var window = Window.new(9, 2)
   expect window.cost([0, 1]) == 0
   window.add([Verdict { passed: false, cost: 1 }, Verdict { passed: true, cost: 10 }])
   window.add([Verdict { passed: true, cost: 100 }, Verdict { passed: true, cost: 1000 }])
@@ -13,10 +16,64 @@ test "an order pays for each item up to its first rejection" {
 }
 
 test "the largest costs add up exactly" {
-  var window = Window.new(9)
+  var window = Window.new(9, 2)
   for _ in 0..3 {
     window.add(List.filled(2, Verdict { passed: true, cost: Int.max_value() }))
   }
 
   expect window.cost([0, 1]) == i128(Int.max_value()) * 6
+}
+
+test "a cost at the edge of a plane comes back exactly, and leaves nothing behind" {
+  cost = Int((i128(1) << each(7, 14, 21, 28, 35, 42, 49, 56)) - each(0, 1))
+  small = [Verdict { passed: true, cost: 3 }]
+  var window = Window.new(2, 1)
+  window.add(small)
+  window.add([Verdict { passed: false, cost }])
+  expect window.sample_in(0) == small and window.sample_in(1) == [Verdict { passed: false, cost }]
+  for _ in 0..2 { window.add(small) }
+  expect window.cost([0]) == 6
+}
+
+test "more rows than one sum has room for add up exactly" {
+  set_time_limit(120s)
+  (size, test_count) = each((64 * 130, 1), (64, 600))
+  passed = each(true, false)
+  var window = Window.new(size, test_count)
+  for _ in 0..size {
+    window.add(List.filled(test_count, Verdict { passed, cost: 127 }))
+  }
+
+  score = window.score(0, window.select_all())
+  expect score == Score { stopped: if passed { 0 } else { size }, cost: 127 * size }
+  order = List.filled_by(test_count, test => Size(test))
+  expect window.cost(order) == 127 * size * if passed { test_count } else { 1 }
+}
+
+test "scores and costs agree with a list of the latest samples" (seed: Int) {
+  var rng = random.new(seed), samples = List<Sample>()
+  capacity = rng.between(1, 140)
+  most_cost = Int.max_value() >> rng.between(1, 62)
+  var window = Window.new(capacity, 2)
+  for _ in 0..rng.below(160) {
+    sample = List.filled_by(2, _ => {
+      Verdict { passed: rng.chance(0.8), cost: rng.between(0, most_cost) }
+    })
+
+    window.add(sample)
+    samples.push(sample)
+  }
+
+  latest = samples.last_items(capacity)
+  expect window.cost([1, 0]) == plain_cost([1, 0], latest)
+  var passed = window.select_all(), stopped = Selection.new()
+  window.split(0, edit passed, edit stopped)
+  for (selection, is_passed) in [(passed, true), (stopped, false)] {
+    picked = latest.filter(sample => sample[0].passed == is_passed)
+    expect selection.is_empty() == picked.is_empty()
+    expect window.score(1, selection) == Score {
+      stopped: picked.count(sample => not sample[1].passed),
+      cost: plain_cost([1], picked),
+    }
+  }
 }
