@@ -273,7 +273,10 @@ fn Chain.record(edit self, verdicts: [Verdict]) {
 }
 
 fn Chain.review(edit self) {
-  proposed = greedy.propose(@current, @needs, @ancestors, @window)
+  // Most proposals wouldn't save enough, and the limit ends those after their first few tests.
+  var accepted = @window.select_all()
+  limit = @window.replay(@current, edit accepted) * (100 - @options.min_saving_percent) / 100
+  proposed = greedy.propose(@current, @needs, @ancestors, @window, accepted, limit) else return
   if is_worthwhile(@window.cost(@current), @window.cost(proposed), @options.min_saving_percent) {
     @current = precedence.checked(proposed, @needs)
     @switch_count += 1

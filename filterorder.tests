@@ -1,3 +1,5 @@
+import ./window { Selection }
+
 type Check = parses | has_price | in_stock
 
 const parse_first: List<Prerequisite<Check>> = [Prerequisite { first: :parses, then: :has_price }]
@@ -130,7 +132,15 @@ test "a greedy order that would cost more isn't adopted" {
     _ = chain.sample(name => Verdict { passed: not item.contains(name), cost: 1 })
   }
 
-  proposed = greedy.propose(chain.current, chain.needs, chain.ancestors, chain.window)
+  no_limit = i128.max_value()
+  proposed = greedy.propose(
+    chain.current,
+    chain.needs,
+    chain.ancestors,
+    chain.window,
+    Selection.new(),
+    no_limit,
+  ) else panic("there's no limit")
   expect chain.window.cost(proposed) == 16 and chain.window.cost(chain.current) == 15
   expect chain.order() == ["b", "c", "a"]
 }

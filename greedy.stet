@@ -93,13 +93,21 @@ fn find_next(waiting: [Size], ancestors: [BitSet], standings: [Standing]) -> Int
   best
 }
 
-// Tests keep their current order where the samples can't tell them apart.
+// Returns the greedy order, or none as soon as that's sure to cost more than `limit` on the window.
+// `accepted` is the samples that pass every test. Tests keep their current order where the samples
+// can't tell them apart.
 pub simd fn propose(
   current: [Size],
   needs: [List<Size>],
   ancestors: [BitSet],
   window: Window,
-) -> List<Size> {
+  take accepted: Selection,
+  limit: i128,
+) -> List<Size>? {
+  // Every order pays the same for the accepted samples. The rest is added as the tests are placed.
+  var least_cost = window.replay(current, edit accepted)
+  if least_cost > limit { return none }
+
   var survivors = window.select_all(), stopped = Selection.new()
   var standings = List.filled(current.size, Standing {})
   var order = List<Size>(), waiting = copy current
@@ -111,6 +119,9 @@ pub simd fn propose(
 
     add_up_groups(waiting, needs, ancestors, edit standings)
     next = waiting.remove(find_next(waiting, ancestors, standings))
+    least_cost += standings[next].own.cost - window.score(next, accepted).cost
+    if least_cost > limit { return none }
+
     order.push(next)
     standings[next] = Standing {}
     window.split(next, edit survivors, edit stopped)

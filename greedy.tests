@@ -1,5 +1,6 @@
 import random
-import ./runner { Verdict }
+import ./plain { plain_cost, plain_propose }
+import ./runner { Verdict, skipped }
 import ./window { Sample }
 
 fn window_of(samples: [Sample], test_count: Size) -> Window {
@@ -8,8 +9,16 @@ fn window_of(samples: [Sample], test_count: Size) -> Window {
   window
 }
 
-fn proposal(current: [Size], needs: [List<Size>], samples: [Sample]) -> List<Size> {
-  propose(current, needs, all_prerequisites(current, needs), window_of(samples, needs.size))
+fn proposal(
+  current: [Size],
+  needs: [List<Size>],
+  samples: [Sample],
+  limit: i128 = i128.max_value(),
+) -> List<Size>? {
+  window = window_of(samples, needs.size)
+  var accepted = window.select_all()
+  _ = window.replay(current, edit accepted)
+  propose(current, needs, all_prerequisites(current, needs), window, accepted, limit)
 }
 
 // Each row is a sample with a letter for each test: x if it rejected the item, . if it passed it,
@@ -91,4 +100,27 @@ test "without prerequisites, it agrees with the plain rule" (seed: Int) {
 
   expect proposal(tests, List.filled(tests.size, List<Size>()), samples)
     == plain_greedy(tests, samples)
+}
+
+test "a proposal is the plain one, and is only given up if that costs more than the limit" (
+  seed: Int,
+) {
+  var rng = random.new(seed)
+  tests = List.filled_by(rng.below(8), test => Size(test))
+  needs = tests.map(test => tests[..test].filter(_ => rng.chance(0.25)))
+  samples = List.filled_by(rng.below(80), _ => {
+    var sample = Sample()
+    for test in tests {
+      is_runnable = needs[test].all(needed => sample[needed].passed)
+      verdict = Verdict { passed: rng.chance(0.8), cost: rng.below(5) }
+      sample.push(if is_runnable { verdict } else { skipped })
+    }
+
+    sample
+  })
+
+  expected = plain_propose(tests, needs, samples)
+  cost = plain_cost(expected, samples)
+  expect proposal(tests, needs, samples, limit: cost) == expected
+  expect proposal(tests, needs, samples, limit: cost - 1) is none
 }
