@@ -9,6 +9,7 @@
 pub module
 
 import bitset { BitSet }
+import hint
 import random
 import ./greedy
 import ./precedence { is_allowed }
@@ -70,6 +71,7 @@ pub type Chain<Name: Equal + Copy + Owned> {
   needs: List<List<Size>>,
   ancestors: List<BitSet>,
   current: List<Size>,
+  current_names: List<Name>,  // Looking each one up as an item runs would take 8% longer.
   options: Options,
   window: Window,
   rng: random.Rng,
@@ -81,6 +83,8 @@ pub type Chain<Name: Equal + Copy + Owned> {
   pub readonly switch_count: Int = 0,
 }
   claim @needs.size == @tests.size and is_allowed(@current, @needs)
+  claim @current_names.size == @current.size
+  claim every at, test in @current { @current_names[at] == @tests[test] }
   claim @tests.all_distinct(name => name)
   claim every pub method {
     @tests == old @tests and @needs == old @needs and @options == old @options
@@ -138,6 +142,7 @@ pub fn Chain.new(
     tests: copy tests,
     needs,
     ancestors,
+    current_names: current.map(test => tests[test]),
     current,
     options,
     window,
@@ -177,14 +182,14 @@ pub fn Chain.order(self) -> List<Name> {
     }
   }
 
-  @current.map(test => @tests[test])
+  @current_names
 }
 
 // Returns whether one item passes every test. `run` applies the named test to that item. If it
 // fails, so does this call.
 //
 // Most items stop at their first rejection, but a few are sampled.
-pub fn Chain.passes<Name: Equal + Copy + Owned, E>(
+pub inline fn Chain.passes<Name: Equal + Copy + Owned, E>(
   edit self,
   run: fn(Name) -> Verdict fails E,
 ) -> Bool fails E {
@@ -194,7 +199,7 @@ pub fn Chain.passes<Name: Equal + Copy + Owned, E>(
 
 // Like `passes`, but a test's cost is the time that it takes, in microseconds. Pass
 // `() => Clock.monotonic()` for `now`, which is only called for sampled items.
-pub fn Chain.passes_timed<Name: Equal + Copy + Owned, E>(
+pub inline fn Chain.passes_timed<Name: Equal + Copy + Owned, E>(
   edit self,
   now: fn() -> MonotonicTime,
   run: fn(Name) -> Bool fails E,
@@ -221,7 +226,7 @@ pub fn Chain.sample<Name: Equal + Copy + Owned, E>(
 fn Chain.draw_for_sample(edit self) -> Bool { @rng.below(@options.sample_one_in) == 0 }
 
 // Every item comes through here. In the claims, a call of `ask` is a run of one test.
-fn Chain.judge<Name: Equal + Copy + Owned, E>(
+inline fn Chain.judge<Name: Equal + Copy + Owned, E>(
   edit self,
   is_sampled: Bool,
   run: fn(Name) -> Verdict fails E,
@@ -256,9 +261,15 @@ fn Chain.judge<Name: Equal + Copy + Owned, E>(
   claim if fails or not is_sampled { identical(self, old self) }
   tested claim @keeps_or_improves(old self)
 
-  if not is_sampled {
-    return runner.until_rejected(@current, @needs, test => run(@tests[test]))
-  }
+  if is_sampled { return @judge_sample(run) }
+  runner.until_rejected(@current, @current_names, @needs, run)
+}
+
+fn Chain.judge_sample<Name: Equal + Copy + Owned, E>(
+  edit self,
+  run: fn(Name) -> Verdict fails E,
+) -> Bool fails E {
+  hint.no_inline()  // This keeps the caller's loop small, since that's where the other items run.
 
   verdicts = runner.all_runnable(@current, @needs, test => run(@tests[test]))
   passed = verdicts.all(verdict => verdict.passed)
@@ -279,6 +290,7 @@ fn Chain.review(edit self) {
   proposed = greedy.propose(@current, @needs, @ancestors, @window, accepted, limit) else return
   if is_worthwhile(@window.cost(@current), @window.cost(proposed), @options.min_saving_percent) {
     @current = precedence.checked(proposed, @needs)
+    @current_names = @current.map(test => @tests[test])
     @switch_count += 1
   }
 }

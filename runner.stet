@@ -14,13 +14,16 @@ pub const skipped = Verdict { passed: false, cost: 0 }
 // Every test is run through here, so that claims can say when one may run.
 pub fn ask<E>(test: Size, run: fn(Size) -> Verdict fails E) -> Verdict fails E { run(test) }
 
-// Runs the tests in order until one rejects the item, and returns whether none did.
-pub fn until_rejected<E>(
+// Runs the tests in order until one rejects the item, and returns whether none did. `names` has
+// their names in that same order, and is all that the built loop reads.
+pub inline fn until_rejected<Name, E>(
   order: [Size],
+  names: [Name],
   needs: [List<Size>],
-  run: fn(Size) -> Verdict fails E,
+  run: fn(Name) -> Verdict fails E,
 ) -> Bool fails E {
   proved require is_allowed(order, needs)
+  require names.size == order.size
   claim before ask(test, _) {
     every needed in needs[test] {
       any ask(asked, _) returned verdict { asked == needed and verdict.passed }
@@ -43,7 +46,8 @@ pub fn until_rejected<E>(
       any ask(asked, _) returned _ { asked == done }
     }
 
-    if not ask(test, run).passed { return false }
+    name = names[at]
+    if not ask(test, _ => run(name)).passed { return false }
   }
 
   true
