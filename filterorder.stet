@@ -10,10 +10,10 @@ pub module
 
 import bitset { BitSet }
 import hint
-import random
 import ./greedy
 import ./precedence { is_allowed }
 import ./runner { ask }
+import ./schedule { Schedule }
 import ./window { Window, cost_on_samples }
 
 // A test's cost on one item, in any unit that all of the tests share. It can't be negative.
@@ -74,7 +74,7 @@ pub type Chain<Name: Equal + Copy + Owned> {
   current_names: List<Name>,  // Looking each one up as an item runs would take 8% longer.
   options: Options,
   window: Window,
-  rng: random.Rng,
+  schedule: Schedule,
 
   // How many items have been sampled, including those that have left the window.
   pub readonly sample_count: Int = 0,
@@ -146,7 +146,7 @@ pub fn Chain.new(
     current,
     options,
     window,
-    rng: random.new(options.seed),
+    schedule: Schedule.new(options.sample_one_in, options.seed),
   }
 }
 
@@ -193,7 +193,7 @@ pub inline fn Chain.passes<Name: Equal + Copy + Owned, E>(
   edit self,
   run: fn(Name) -> Verdict fails E,
 ) -> Bool fails E {
-  is_sampled = @draw_for_sample()
+  is_sampled = @schedule.advance()
   @judge(is_sampled, run)
 }
 
@@ -204,7 +204,7 @@ pub inline fn Chain.passes_timed<Name: Equal + Copy + Owned, E>(
   now: fn() -> MonotonicTime,
   run: fn(Name) -> Bool fails E,
 ) -> Bool fails E {
-  is_sampled = @draw_for_sample()
+  is_sampled = @schedule.advance()
   @judge(is_sampled, name => {
     if not is_sampled { return Verdict { passed: run(name), cost: 0 } }
     start = now()
@@ -221,9 +221,6 @@ pub fn Chain.sample<Name: Equal + Copy + Owned, E>(
 ) -> Bool fails E {
   @judge(true, run)
 }
-
-// Taking every nth item would only ever see one phase of a stream that repeats.
-fn Chain.draw_for_sample(edit self) -> Bool { @rng.below(@options.sample_one_in) == 0 }
 
 // Every item comes through here. In the claims, a call of `ask` is a run of one test.
 inline fn Chain.judge<Name: Equal + Copy + Owned, E>(
