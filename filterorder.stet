@@ -13,14 +13,15 @@ import hint
 import ./greedy
 import ./precedence { is_allowed }
 import ./runner { ask }
+import ./sample { Sample }
 import ./schedule { Schedule }
 import ./window { Window, cost_on_samples }
 
 // A test's cost on one item, in any unit that all of the tests share. It can't be negative.
-pub type Cost = runner.Cost
+pub type Cost = sample.Cost
 
 // What one test said about one item, and what it cost to find out.
-pub type Verdict = runner.Verdict
+pub type Verdict = sample.Verdict
 
 // The test `then` only runs on an item that `first` has passed.
 pub data Prerequisite<Name> { first: Name, then: Name }
@@ -268,13 +269,12 @@ fn Chain.judge_sample<Name: Equal + Copy + Owned, E>(
 ) -> Bool fails E {
   hint.no_inline()  // This keeps the caller's loop small, since that's where the other items run.
 
-  verdicts = runner.all_runnable(@current, @needs, test => run(@tests[test]))
-  passed = verdicts.all(verdict => verdict.passed)
+  (passed, verdicts) = runner.all_runnable(@current, @current_names, @needs, run)
   @record(verdicts)
   passed
 }
 
-fn Chain.record(edit self, verdicts: [Verdict]) {
+fn Chain.record(edit self, verdicts: Sample) {
   @window.add(verdicts)
   @sample_count += 1
   if @sample_count % @options.review_every == 0 { @review() }

@@ -1,18 +1,17 @@
 import random
 import ./plain { plain_cost, plain_propose }
-import ./runner { Verdict, skipped }
-import ./window { Sample }
+import ./sample { Verdict, sample_of, skipped }
 
-fn window_of(samples: [Sample], test_count: Size) -> Window {
+fn window_of(samples: [List<Verdict>], test_count: Size) -> Window {
   var window = Window.new(max(1, samples.size), test_count)
-  for sample in samples { window.add(sample) }
+  for sample in samples { window.add(sample_of(sample)) }
   window
 }
 
 fn proposal(
   current: [Size],
   needs: [List<Size>],
-  samples: [Sample],
+  samples: [List<Verdict>],
   limit: i128 = i128.max_value(),
 ) -> List<Size>? {
   window = window_of(samples, needs.size)
@@ -23,7 +22,7 @@ fn proposal(
 
 // Each row is a sample with a letter for each test: x if it rejected the item, . if it passed it,
 // and - if it was skipped.
-fn samples_of(costs: [Int], rows: [Str]) -> List<Sample> {
+fn samples_of(costs: [Int], rows: [Str]) -> List<List<Verdict>> {
   rows.map(row => List.filled_by(costs.size, test => Verdict {
     passed: row[test] == '.',
     cost: if row[test] == '-' { 0 } else { costs[test] },
@@ -75,7 +74,7 @@ test "the prerequisites in a group are ranked too" {
 }
 
 // The rule in SPEC.md, with nothing kept from one step to the next. No cost may be 0.
-fn plain_greedy(tests: [Size], samples: [Sample]) -> List<Size> {
+fn plain_greedy(tests: [Size], samples: [List<Verdict>]) -> List<Size> {
   var order = List<Size>()
   for _ in tests {
     alive = samples.filter(sample => order.all(test => sample[test].passed))
@@ -109,7 +108,7 @@ test "a proposal is the plain one, and is only given up if that costs more than 
   tests = List.filled_by(rng.below(8), test => Size(test))
   needs = tests.map(test => tests[..test].filter(_ => rng.chance(0.25)))
   samples = List.filled_by(rng.below(80), _ => {
-    var sample = Sample()
+    var sample = List<Verdict>()
     for test in tests {
       is_runnable = needs[test].all(needed => sample[needed].passed)
       verdict = Verdict { passed: rng.chance(0.8), cost: rng.below(5) }

@@ -1,15 +1,7 @@
 // Runs the user's tests on one item.
 
 import ./precedence { is_allowed }
-
-// A test's cost on one item, in any unit that all of the tests share.
-pub type Cost = Int where it >= 0
-
-pub data Verdict { passed: Bool, cost: Cost }
-
-// Stands for a test that couldn't run, because a prerequisite didn't pass. Every allowed order has
-// rejected the item before it gets to that test, so this never affects what an order costs.
-pub const skipped = Verdict { passed: false, cost: 0 }
+import ./sample { Sample, Verdict, skipped }
 
 // Every test is run through here, so that claims can say when one may run.
 pub fn ask<E>(test: Size, run: fn(Size) -> Verdict fails E) -> Verdict fails E { run(test) }
@@ -53,14 +45,16 @@ pub inline fn until_rejected<Name, E>(
   true
 }
 
-// Runs every test whose prerequisites pass, even after a rejection. Returns a verdict for each
-// test, by its position in the user's list.
-pub fn all_runnable<E>(
+// Runs every test whose prerequisites pass, even after a rejection. Returns whether they all
+// passed, and what each said.
+pub inline fn all_runnable<Name, E>(
   order: [Size],
+  names: [Name],
   needs: [List<Size>],
-  run: fn(Size) -> Verdict fails E,
-) -> List<Verdict> fails E {
+  run: fn(Name) -> Verdict fails E,
+) -> (Bool, Sample) fails E {
   proved require is_allowed(order, needs)
+  require names.size == order.size
   claim before ask(test, _) {
     every needed in needs[test] {
       any ask(asked, _) returned verdict { asked == needed and verdict.passed }
@@ -72,44 +66,65 @@ pub fn all_runnable<E>(
   }
 
   claim if succeeds {
-    result.size == needs.size
-      and every ask(test, _) returned verdict { test < result.size and result[test] == verdict }
-  }
-
-  claim if succeeds {
-    every test, verdict in result {
-      (any ask(asked, _) returned answer { asked == test and answer == verdict })
-        or (verdict == skipped and any needed in needs[test] { not result[needed].passed })
+    result.1.bytes.size == needs.size and every ask(test, _) returned verdict {
+      test < needs.size and result.1.verdict(test) == verdict
     }
   }
 
   claim if succeeds {
-    result.all(verdict => verdict.passed) == every ask(_, _) returned verdict { verdict.passed }
+    every test in 0..needs.size {
+      (any ask(asked, _) returned answer { asked == test and answer == result.1.verdict(test) })
+        or (result.1.verdict(test) == skipped
+          and any needed in needs[test] { not result.1.passed(needed) })
+    }
   }
 
-  var verdicts = List.filled(needs.size, skipped)
+  claim if succeeds {
+    result.0 == every ask(_, _) returned verdict { verdict.passed }
+  }
+
+  claim if succeeds and result.0 {
+    every test in 0..needs.size {
+      any ask(asked, _) returned _ { asked == test }
+    }
+  }
+
+  var sample = Sample.new(needs.size), passed = true
   for at, test in order {
-    invariant verdicts.size == needs.size
+    invariant sample.bytes.size == needs.size
     invariant every ask(asked, _) returned verdict {
-      asked < verdicts.size and order[..at].has(asked) and verdicts[asked] == verdict
+      asked < needs.size and order[..at].has(asked) and sample.verdict(asked) == verdict
     }
 
-    invariant every known, verdict in verdicts {
-      verdict == skipped
-        or any ask(asked, _) returned answer { asked == known and answer == verdict }
+    invariant every known in 0..needs.size {
+      sample.verdict(known) == skipped
+        or any ask(asked, _) returned answer { asked == known and answer == sample.verdict(known) }
     }
 
     invariant every done in order[..at] {
-      (any ask(asked, _) returned answer { asked == done and answer == verdicts[done] })
-        or any needed in needs[done] { order[..at].has(needed) and not verdicts[needed].passed }
+      (any ask(asked, _) returned answer { asked == done and answer == sample.verdict(done) })
+        or any needed in needs[done] { order[..at].has(needed) and not sample.passed(needed) }
     }
 
-    invariant if every ask(_, _) returned verdict { verdict.passed } {
-      every done in order[..at] { verdicts[done].passed }
+    invariant passed == every ask(_, _) returned verdict { verdict.passed }
+    invariant if passed {
+      every done in order[..at] { sample.passed(done) }
     }
 
-    if needs[test].all(needed => verdicts[needed].passed) { verdicts[test] = ask(test, run) }
+    // Few tests have several prerequisites, and a loop for the others is slower.
+    is_runnable = match needs[test] {
+      [] => true
+      [only] => sample.passed(only)
+      else => needs[test].all(needed => sample.passed(needed))
+    }
+
+    if is_runnable {
+      name = names[at]
+      verdict = ask(test, _ => run(name))
+      sample.set(test, verdict)
+      passed = passed & verdict.passed
+    }
   }
 
-  verdicts
+  (passed, sample)
 }

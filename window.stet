@@ -6,14 +6,10 @@
 // the same shape, 7 bits in each. A plane is only added once a cost needs it.
 
 import masks
-import ./runner { Verdict }
-
-// What each test said about one item, by the test's position in the user's list.
-pub type Sample = List<Verdict>
+import ./sample { HighCost, Sample, Verdict, stop_flag }
 
 const block_size = 64
 const digit_bits = 7
-const stop_flag = 128
 
 type Row = [u8; block_size]
 
@@ -31,11 +27,11 @@ pub type Window {
   tested claim every plane in @planes { plane.size == @size.ceil_div(block_size) * @test_count }
 
 // The samples that the bytes stand for, oldest first.
-pub spec fn Window.samples(self) -> [Sample] {
+pub spec fn Window.samples(self) -> [[Verdict]] {
   range_list(0, @size).map(age => @sample_in((@oldest + age) % @size))
 }
 
-pub fn Window.sample_in(self, slot: Size) -> Sample {
+pub fn Window.sample_in(self, slot: Size) -> List<Verdict> {
   List.filled_by(@test_count, test => {
     row = slot / block_size * @test_count + test
     var cost = 0
@@ -51,10 +47,10 @@ pub fn Window.new(capacity: Int, test_count: Size) -> Window {
 }
 
 // Forgets the oldest sample if the window is full.
-pub fn Window.add(edit self, sample: [Verdict]) {
-  require sample.size == @test_count
+pub fn Window.add(edit self, sample: Sample) {
+  require sample.bytes.size == @test_count
 
-  spec all = (old self).samples() + [sample]
+  spec all = (old self).samples() + [sample.verdicts()]
 
   tested claim @samples() == all[max(0, all.size - @capacity)..]
   claim @capacity == old @capacity
@@ -62,25 +58,27 @@ pub fn Window.add(edit self, sample: [Verdict]) {
   slot = @take_slot()
   first = slot / block_size * @test_count
   lane = slot % block_size
-  var cost_bits = 0
-  edit rows = @planes[0][first..first + sample.size]
-  for test, verdict in sample {
-    rows[test][lane] = digit(verdict.cost, 0) | u8(Int(not verdict.passed) * stop_flag)
-    cost_bits |= verdict.cost
+  edit rows = @planes[0][first..first + sample.bytes.size]
+  for test, byte in sample.bytes { rows[test][lane] = byte }
+  if @planes.size > 1 or not sample.high_costs.is_empty() {
+    @add_high_costs(first, lane, sample.high_costs)
   }
+}
 
-  while cost_bits >> min(digit_bits * @planes.size, 63) != 0 {
+// Every further plane is written, even with zeros, since the slot may have held larger costs.
+fn Window.add_high_costs(edit self, first: Size, lane: Size, high_costs: [HighCost]) {
+  places = 1 + u64(high_costs.max() else 0).bit_width().ceil_div(digit_bits)
+  for _ in @planes.size..places {
     @planes.push(List.filled(@planes[0].size, [u8(0); block_size]))
   }
 
   for place in 1..@planes.size {
-    for test, verdict in sample {
-      @planes[place][first + test][lane] = digit(verdict.cost, place)
+    for test, edit row in @planes[place][first..first + @test_count] {
+      high = if high_costs.is_empty() { 0 } else { high_costs[test] }
+      row[lane] = u8((high >> (digit_bits * (place - 1))) % stop_flag)
     }
   }
 }
-
-fn digit(cost: Int, place: Int) -> u8 { u8((cost >> (digit_bits * place)) & 127) }
 
 fn Window.take_slot(edit self) -> Size {
   if @size == @capacity {
@@ -196,7 +194,7 @@ pub spec fn cost_on_item(order: [Size], sample: [Verdict]) -> Int {
   verdict.cost + if verdict.passed { cost_on_item(order[1..], sample) } else { 0 }
 }
 
-pub spec fn cost_on_samples(order: [Size], samples: [Sample]) -> Int {
+pub spec fn cost_on_samples(order: [Size], samples: [[Verdict]]) -> Int {
   claim result >= 0
 
   samples.sum(sample => cost_on_item(order, sample))

@@ -1,24 +1,25 @@
 import random
 import ./plain { plain_cost }
+import ./sample { sample_of }
 
 test "a full window forgets its oldest samples" {
   var window = Window.new(2, 1)
-  for cost in 1..=5 { window.add([Verdict { passed: true, cost }]) }
+  for cost in 1..=5 { window.add(sample_of([Verdict { passed: true, cost }])) }
   expect [0, 1].map(slot => window.sample_in(slot)[0].cost).sorted() == [4, 5]
 }
 
 test "an order pays for each item up to its first rejection" {
   var window = Window.new(9, 2)
   expect window.cost([0, 1]) == 0
-  window.add([Verdict { passed: false, cost: 1 }, Verdict { passed: true, cost: 10 }])
-  window.add([Verdict { passed: true, cost: 100 }, Verdict { passed: true, cost: 1000 }])
+  window.add(sample_of([Verdict { passed: false, cost: 1 }, Verdict { passed: true, cost: 10 }]))
+  window.add(sample_of([Verdict { passed: true, cost: 100 }, Verdict { passed: true, cost: 1000 }]))
   expect window.cost([0, 1]) == 1101 and window.cost([1, 0]) == 1111
 }
 
 test "the largest costs add up exactly" {
   var window = Window.new(9, 2)
   for _ in 0..3 {
-    window.add(List.filled(2, Verdict { passed: true, cost: Int.max_value() }))
+    window.add(sample_of(List.filled(2, Verdict { passed: true, cost: Int.max_value() })))
   }
 
   expect window.cost([0, 1]) == i128(Int.max_value()) * 6
@@ -28,10 +29,10 @@ test "a cost at the edge of a plane comes back exactly, and leaves nothing behin
   cost = Int((i128(1) << each(7, 14, 21, 28, 35, 42, 49, 56)) - each(0, 1))
   small = [Verdict { passed: true, cost: 3 }]
   var window = Window.new(2, 1)
-  window.add(small)
-  window.add([Verdict { passed: false, cost }])
+  window.add(sample_of(small))
+  window.add(sample_of([Verdict { passed: false, cost }]))
   expect window.sample_in(0) == small and window.sample_in(1) == [Verdict { passed: false, cost }]
-  for _ in 0..2 { window.add(small) }
+  for _ in 0..2 { window.add(sample_of(small)) }
   expect window.cost([0]) == 6
 }
 
@@ -41,7 +42,7 @@ test "more rows than one sum has room for add up exactly" {
   passed = each(true, false)
   var window = Window.new(size, test_count)
   for _ in 0..size {
-    window.add(List.filled(test_count, Verdict { passed, cost: 127 }))
+    window.add(sample_of(List.filled(test_count, Verdict { passed, cost: 127 })))
   }
 
   score = window.score(0, window.select_all())
@@ -51,7 +52,7 @@ test "more rows than one sum has room for add up exactly" {
 }
 
 test "scores and costs agree with a list of the latest samples" (seed: Int) {
-  var rng = random.new(seed), samples = List<Sample>()
+  var rng = random.new(seed), samples = List<List<Verdict>>()
   capacity = rng.between(1, 140)
   most_cost = Int.max_value() >> rng.between(1, 62)
   var window = Window.new(capacity, 2)
@@ -60,7 +61,7 @@ test "scores and costs agree with a list of the latest samples" (seed: Int) {
       Verdict { passed: rng.chance(0.8), cost: rng.between(0, most_cost) }
     })
 
-    window.add(sample)
+    window.add(sample_of(sample))
     samples.push(sample)
   }
 
