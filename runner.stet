@@ -33,16 +33,22 @@ pub inline fn until_rejected<Name, E>(
     }
   }
 
-  for at, test in order {
-    invariant every done in order[..at] {
+  if names.is_empty() { return true }
+
+  // Each name is read one test early, so it's at hand when a verdict was mispredicted.
+  var name: read Name = names[0]
+  for at in 1..names.size {
+    invariant identical(name, names[at - 1])
+    invariant every done in order[..at - 1] {
       any ask(asked, _) returned _ { asked == done }
     }
 
-    name = names[at]
-    if not ask(test, _ => run(name)).passed { return false }
+    next = names[at]
+    if not ask(order[at - 1], _ => run(name)).passed { return false }
+    name = next
   }
 
-  true
+  ask(order[order.size - 1], _ => run(name)).passed
 }
 
 // Runs every test whose prerequisites pass, even after a rejection. Returns whether they all
