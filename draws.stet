@@ -1,19 +1,10 @@
 // Makes many draws of `rng.below(one_in)`, and sets a bit for each that's 0.
 //
-// The fast way runs eight copies of the generator side by side, each on its own stretch of the one
-// sequence. It relies on what `random` documents and keeps from one release to the next: that the
-// generator is xoshiro256**, and that `below` scales a draw by multiplying it.
+// Eight copies of the generator run side by side, each on its own stretch of the one sequence. This
+// relies on `random` being xoshiro256**, whose numbers it keeps from one release to the next, and
+// on `below` scaling a draw by multiplying it. The tests compare the two.
 
 import random
-
-pub fn in_turn(edit rng: random.Rng, one_in: Int, edit bits: [u64]) {
-  require one_in >= 1
-
-  for edit word in bits {
-    word = 0
-    for bit in 0..64 { word |= u64(Int(rng.below(one_in) == 0)) << bit }
-  }
-}
 
 const lane_count = 8
 const lane_words = 64

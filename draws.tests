@@ -1,3 +1,10 @@
+fn in_turn(edit rng: random.Rng, one_in: Int, edit bits: [u64]) {
+  for edit word in bits {
+    word = 0
+    for bit in 0..64 { word |= u64(Int(rng.below(one_in) == 0)) << bit }
+  }
+}
+
 fn compare(seed: Int, one_in: Int) {
   var fast = random.new(seed), plain = random.new(seed)
   var fast_bits = List.filled(batch_words, u64(0)), plain_bits = List.filled(batch_words, u64(0))

@@ -1,32 +1,38 @@
 // Decides which items are sampled.
 //
 // An item is sampled if `rng.below(one_in)` is 0 on its turn. Taking every nth item instead would
-// only ever see one phase of a stream that repeats. The draws are made ahead of time and kept as
-// bits, so all that most items do is count down to the next bit that's set.
+// only ever see one phase of a stream that repeats. The draws are made ahead of time, so all that
+// most items do is count down.
 
 import hint
 import random
 import ./draws
 
+// A stream that's shorter than this wouldn't repay a whole batch of draws.
+const long_stream = 16_384
+
 pub type Schedule {
   one_in: Int,
   rng: random.Rng,
 
-  // How many items will go by before the one whose bit is at `next`.
+  // This many items go by unsampled, and the one after them has been drawn for too.
   gap: Size = 0,
+  gap_ends_in_sample: Bool,
+
+  // How many draws have been made one at a time, counting up to `long_stream`.
+  single_draws: Size = 1,
 
   // A bit for each item of the latest batch, which is set if that item is sampled.
   bits: List<u64> = [],
-  next: Size = 0,
-
-  // A short stream shouldn't pay for a long batch, so it starts with this many of one word each.
-  short_batches_left: Size = 256,
+  bits_used: Size = 0,
 }
 
 pub fn Schedule.new(one_in: Int, seed: Int) -> Schedule {
   require one_in >= 1
 
-  Schedule { one_in, rng: random.new(seed) }
+  var rng = random.new(seed)
+  gap_ends_in_sample = rng.below(one_in) == 0
+  Schedule { one_in, rng, gap_ends_in_sample }
 }
 
 // Moves on by one item, and returns whether it's sampled.
@@ -36,38 +42,52 @@ pub inline fn Schedule.advance(edit self) -> Bool {
   false
 }
 
-// A gap ends at an item that's sampled, or at the first item of a batch.
 fn Schedule.end_gap(edit self) -> Bool {
   hint.no_inline()
 
-  if @next == 64 * @bits.size { @draw_batch() }
-  at = @next
-  is_sampled = (@bits[at / 64] >> (at % 64)) & 1 == 1
-  @next = first_set_bit_after(@bits, at)
-  @gap = @next - at - 1
+  is_sampled = @gap_ends_in_sample
+  if @single_draws == long_stream and u64(@one_in).is_power_of_two() {
+    @take_gap_from_batch()
+  } else {
+    @draw_gap()
+  }
+
   is_sampled
 }
 
-// Returns the number of bits if none is set.
-fn first_set_bit_after(bits: [u64], at: Size) -> Size {
-  var index = at / 64, word = bits[index] & (~u64(1) <<% (at % 64))
-  while word == 0 {
-    index += 1
-    if index == bits.size { return 64 * index }
-    word = bits[index]
+// The next sample may be far off, so this draws no further ahead than the stream has come.
+fn Schedule.draw_gap(edit self) {
+  var rng = @rng, gap: Size = 0
+  var is_sampled = rng.below(@one_in) == 0
+  while not is_sampled and gap < @single_draws {
+    is_sampled = rng.below(@one_in) == 0
+    gap += 1
   }
 
-  64 * index + word.trailing_zeros()
+  (@rng, @gap, @gap_ends_in_sample) = (rng, gap, is_sampled)
+  @single_draws = min(@single_draws + gap + 1, long_stream)
 }
 
-fn Schedule.draw_batch(edit self) {
-  @next = 0
-  if @short_batches_left == 0 and u64(@one_in).is_power_of_two() {
+// The gap ends at the next bit that's set, or else at the batch's last.
+fn Schedule.take_gap_from_batch(edit self) {
+  if @bits_used == 64 * @bits.size {
     @bits.grow_to(draws.batch_words, 0)
     draws.side_by_side(edit @rng, u64(@one_in), edit @bits)
-  } else {
-    @bits.grow_to(1, 0)
-    draws.in_turn(edit @rng, @one_in, edit @bits)
-    @short_batches_left = max(@short_batches_left - 1, 0)
+    @bits_used = 0
   }
+
+  found = first_set_bit_from(@bits, @bits_used)
+  end = found else (64 * @bits.size - 1)
+  (@gap, @gap_ends_in_sample) = (end - @bits_used, found is not none)
+  @bits_used = end + 1
+}
+
+fn first_set_bit_from(bits: [u64], start: Size) -> Int? {
+  var at = start / 64, word = bits[at] & (u64.max_value() <<% (start % 64))
+  while word == 0 {
+    at += 1
+    word = try bits.get(at)
+  }
+
+  64 * at + word.trailing_zeros()
 }

@@ -1,4 +1,4 @@
-test "it samples the items that a draw for each one would, through short batches and long" {
+test "it samples the items that a draw for each one would, drawn singly or in batches" {
   set_time_limit(120s)
   one_in = each(1, 2, 3, 64, 100, 1 << 16, (1 << 62) + 1, Int.max_value())
   seed = each(0, -5)
@@ -10,10 +10,10 @@ test "it samples the items that a draw for each one would, through short batches
   expect differences == 0
 }
 
-test first_set_bit_after {
-  [0b1011], 0      => 1
-  [0b1011], 1      => 3
-  [0b1011], 3      => 64
-  [1 << 63], 63    => 64
-  [1, 0, 0b100], 0 => 130
+test first_set_bit_from {
+  [0b1011], 1      => 1
+  [0b1011], 2      => 3
+  [0b1011], 4      => none
+  [1 << 63], 63    => 63
+  [1, 0, 0b100], 1 => 130
 }
