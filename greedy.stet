@@ -49,15 +49,20 @@ fn add_up_groups(
   waiting: [Size],
   needs: [List<Size>],
   ancestors: [BitSet],
+  placed: BitSet,
   edit standings: [Standing],
 ) {
+  var others = BitSet.new()
   for test in waiting {
     var cost = standings[test].own.cost
     match needs[test] {
       [] => {}
       [only] => cost += standings[only].group_cost
       else => {
-        for other in ancestors[test].iter() { cost += standings[other].own.cost }
+        others.clear()
+        others.add_all(ancestors[test])
+        others.remove_all(placed)
+        others.each_in(0, standings.size, other => { cost += standings[other].own.cost })
       }
     }
 
@@ -110,19 +115,20 @@ pub simd fn propose(
 
   var survivors = window.select_all(), stopped = Selection.new()
   var standings = List.filled(current.size, Standing {})
-  var order = List<Size>(), waiting = copy current
+  var order = List<Size>(), waiting = copy current, placed = BitSet.new()
   for test in waiting { standings[test].own = window.score(test, survivors) }
 
   // Once no test stops a survivor, the rest all tie.
   while waiting.any(test => standings[test].own.stopped > 0) {
     decreases waiting.size
 
-    add_up_groups(waiting, needs, ancestors, edit standings)
+    add_up_groups(waiting, needs, ancestors, placed, edit standings)
     next = waiting.remove(find_next(waiting, ancestors, standings))
     least_cost += standings[next].own.cost - window.score(next, accepted).cost
     if least_cost > limit { return none }
 
     order.push(next)
+    placed.add(next)
     standings[next] = Standing {}
     window.split(next, edit survivors, edit stopped)
     if stopped.is_empty() { continue }

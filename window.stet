@@ -99,13 +99,32 @@ fn Window.take_slot(edit self) -> Size {
 // picked, and otherwise 0.
 type Part { lanes: Row, first_row: Size }
 
-// Some of the window's samples. It has no part for a block where none is picked.
-pub type Selection { parts: List<Part> = [] }
+type Spot { first_row: Size, lane: masks.Lane64 }
+
+// A few samples are quicker to add up one by one, if there are enough tests to repay listing them.
+const few_samples = 6
+const many_tests = 32
+
+// Some of the window's samples. It has no part for a block where none is picked. `spots` is either
+// empty, or lists the same samples one by one.
+pub type Selection { parts: List<Part> = [], spots: List<Spot> = [] }
 
 pub fn Selection.new() -> Selection { Selection {} }
 pub fn Selection.is_empty(self) -> Bool { @parts.is_empty() }
 
-inline fn has_any(lanes: Row) -> Bool { masks.bitmask_x64(k => lanes[k] >= 128) != 0 }
+inline fn top_bits(row: Row) -> u64 { masks.bitmask_x64(k => row[k] >= 128) }
+inline fn has_any(lanes: Row) -> Bool { top_bits(lanes) != 0 }
+
+inline fn Selection.list_if_few(edit self) {
+  if @parts.sum(part => top_bits(part.lanes).count_ones()) > few_samples { return }
+  for part in @parts {
+    var bits = top_bits(part.lanes)
+    while bits != 0 {
+      @spots.push(Spot { first_row: part.first_row, lane: masks.first_set_bit(bits) })
+      bits = masks.clear_first_set_bit(bits)
+    }
+  }
+}
 
 pub inline fn Window.select_all(self) -> Selection {
   var parts = List.filled_by(@size.ceil_div(block_size), block => {
@@ -119,6 +138,7 @@ pub inline fn Window.select_all(self) -> Selection {
 // Keeps the samples that the test passed, and replaces `stopped` with the others.
 pub inline fn Window.split(self, test: Size, edit passed: Selection, edit stopped: Selection) {
   stopped.parts.clear()
+  stopped.spots.clear()
   var kept: Size = 0
   for at in 0..passed.parts.size {
     Part { lanes, first_row } = passed.parts[at]
@@ -135,6 +155,8 @@ pub inline fn Window.split(self, test: Size, edit passed: Selection, edit stoppe
   }
 
   passed.parts.truncate(kept)
+  passed.spots.clear()
+  if @test_count >= many_tests { stopped.list_if_few() }
 }
 
 // What a test, or a group of them, did to some samples. `stopped` includes the samples on which it
@@ -157,32 +179,44 @@ inline fn total_of(sums: Sums) -> Int {
 }
 
 pub inline fn Window.score(self, test: Size, selection: Selection) -> Score {
-  var score = score_in_plane(@planes[0], test, selection.parts)
-  for place in 1..@planes.size {
-    score.cost += score_in_plane(@planes[place], test, selection.parts).cost << (digit_bits * place)
+  (stopped, low_cost) = score_in_plane(@planes[0], test, selection)
+  if @planes.size == 1 { return Score { stopped, cost: low_cost } }
+
+  var high_cost: i128 = 0
+  for plane in reverse @planes[1..] {
+    high_cost = (high_cost + score_in_plane(plane, test, selection).1) * stop_flag
   }
 
-  score
+  Score { stopped, cost: high_cost + low_cost }
 }
 
-inline fn score_in_plane(rows: [Row], test: Size, parts: [Part]) -> Score {
+// Returns how many of the test's bytes have the flag, and the total of their other bits.
+inline fn score_in_plane(rows: [Row], test: Size, selection: Selection) -> (Int, Int) {
   var total = 0, stopped = 0
-  for batch in parts.chunks(rows_per_sum) {
-    var sums: Sums = [0; block_size / 2]
-    for at, part in batch {
-      invariant every sum in sums { sum <= 2 * 255 * at }
+  if selection.spots.is_empty() {
+    for batch in selection.parts.chunks(rows_per_sum) {
+      var sums: Sums = [0; block_size / 2]
+      for at, part in batch {
+        invariant every sum in sums { sum <= 2 * 255 * at }
 
-      row = rows[part.first_row + test]
-      var bytes = [u8(0); block_size]
-      for k in 0..block_size { bytes[k] = row[k] & part.lanes[k] }
-      add_row(edit sums, bytes)
-      stopped += masks.bitmask_x64(k => bytes[k] >= stop_flag).count_ones()
+        row = rows[part.first_row + test]
+        var bytes = [u8(0); block_size]
+        for k in 0..block_size { bytes[k] = row[k] & part.lanes[k] }
+        add_row(edit sums, bytes)
+        stopped += top_bits(bytes).count_ones()
+      }
+
+      total += total_of(sums)
     }
-
-    total += total_of(sums)
+  } else {
+    for spot in selection.spots {
+      byte = rows[spot.first_row + test][spot.lane]
+      total += byte
+      stopped += byte / stop_flag
+    }
   }
 
-  Score { stopped, cost: total - stop_flag * stopped }
+  (stopped, total - stop_flag * stopped)
 }
 
 // An item pays for each test in turn, up to and including the first that rejects it.
@@ -237,5 +271,6 @@ pub simd fn Window.replay(self, order: [Size], edit selection: Selection) -> i12
   }
 
   selection.parts.retain(part => has_any(part.lanes))
+  selection.spots.clear()
   total
 }

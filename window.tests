@@ -78,3 +78,21 @@ test "scores and costs agree with a list of the latest samples" (seed: Int) {
     }
   }
 }
+
+test "a few samples score the same one by one as by rows" {
+  count = each(1, few_samples, few_samples + 1)
+  cost = each(100, Int.max_value())
+  var window = Window.new(70, many_tests)
+  for at in 0..70 {
+    var verdicts = List.filled(many_tests, Verdict { passed: at % 2 == 0, cost: cost - at })
+    verdicts[0].passed = not 60 <= at < 60 + count
+    window.add(sample_of(verdicts))
+  }
+
+  var passed = window.select_all(), stopped = Selection.new()
+  window.split(0, edit passed, edit stopped)
+  expect stopped.spots.size == if count <= few_samples { count } else { 0 }
+  score = window.score(5, stopped)
+  expect score == window.score(5, Selection { parts: stopped.parts })
+  expect score.stopped == count / 2
+}
