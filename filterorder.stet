@@ -90,6 +90,7 @@ pub type Chain<Name: Equal + Copy + Owned> {
   claim every pub method {
     @tests == old @tests and @needs == old @needs and @options == old @options
   }
+  claim every pub method { @keeps_or_seems_better(old self) }
 
 // Whether this is one of the chain's prerequisites, which are kept by position.
 pub spec fn Chain.has_rule(self, rule: Prerequisite<Name>) -> Bool {
@@ -113,6 +114,15 @@ spec fn Chain.keeps_or_improves(self, earlier: Chain<Name>) -> Bool {
   after = cost_on_samples(@current, @window.samples())
   @current == earlier.current
     or (after < before and 100 * after <= (100 - earlier.options.min_saving_percent) * before)
+}
+
+// The same, going by what `Window.cost` says.
+spec fn Chain.keeps_or_seems_better(self, earlier: Chain<Name>) -> Bool {
+  @current == earlier.current or {
+    before = @window.cost(earlier.current)
+    after = @window.cost(@current)
+    after < before and 100 * after <= (100 - earlier.options.min_saving_percent) * before
+  }
 }
 
 // Starts with the tests in the order given, except that each waits for its prerequisites.
@@ -183,7 +193,7 @@ pub fn Chain.order(self) -> List<Name> {
     }
   }
 
-  @current_names
+  @current.map(test => @tests[test])
 }
 
 // Returns whether one item passes every test. `run` applies the named test to that item. If it

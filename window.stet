@@ -23,8 +23,8 @@ pub type Window {
 }
   claim @size <= @capacity and @oldest < @capacity
   claim @oldest == 0 or @size == @capacity
-  tested claim 1 <= @planes.size <= 9
-  tested claim every plane in @planes { plane.size == @size.ceil_div(block_size) * @test_count }
+  claim 1 <= @planes.size <= 9
+  claim every plane in @planes { plane.size == @size.ceil_div(block_size) * @test_count }
 
 // The samples that the bytes stand for, oldest first.
 pub spec fn Window.samples(self) -> [[Verdict]] {
