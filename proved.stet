@@ -15,11 +15,11 @@ spec fn Item.passes(self, name: Int) -> Bool {
 
 // The right side doesn't mention the order, the window or whether the item is sampled.
 pub fn passes_if_every_test_does(edit chain: Chain<Int>, item: Item) -> Bool {
-  claim every runner.ask(test, _) returned verdict {
+  tested claim every runner.ask(test, _) returned verdict {
     test < (old chain.tests).size and verdict.passed == item.passes((old chain.tests)[test])
   }
 
-  claim (succeeds and result) == (old chain.tests).all(name => item.passes(name))
+  tested claim (succeeds and result) == (old chain.tests).all(name => item.passes(name))
 
   chain.passes(name => item.verdict(name))
 }
