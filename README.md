@@ -62,15 +62,21 @@ With these, the first review comes after about 2,000 items, and the window spans
 ## How it chooses
 A sampled item meets every test whose prerequisites pass. At a review, the first test is the one that rejects the most of the window for its cost. The second is chosen the same way from the samples that survive the first, and so on. A test is scored together with the prerequisites that it still waits for, so a parser that rejects nothing moves up if what it unlocks is worth it. This is greedy, and needn't find the best order.
 
-A chain of ten tests adds about 20 ns to an item, including its samples and reviews. A review's time grows with the square of the number of tests, or with the cube if they form one long line of prerequisites. With 1,000 tests, it takes a few milliseconds, or 50 ms if 500 of them are in a line.
+## Speed and memory
+bench/main.stet runs two streams whose tests take about 3 ns each. On one core of a recent Xeon, 100 million records through 12 tests take 2.5 s, and 10 million through 200 take 1 s. Most of that is the tests themselves, and the branches on their verdicts. Samples and reviews are about an eighth of the first, and a quarter of the second.
+
+The window takes a byte for each test and sample while every cost is under 128, and another byte for each further 7 bits of the largest cost so far. So 200 tests take 50 KB. Reviews slow down in step with those bytes, so don't report costs in a finer unit than you need. Choosing the items to sample is quickest if `sample_one_in` is a power of two.
+
+A review stops as soon as its order can't save enough. One that runs to the end grows with the square of the number of tests, or with the cube if many of them have several prerequisites. With 1,000 tests, 500 of them in a line, a review takes about 2 ms.
 
 ## What's proved
-- Every order has each test exactly once, after its prerequisites.
+- Every order has each test exactly once, after its prerequisites. That's proved of the first order, and checked at each switch, which would panic sooner than adopt a bad one.
 - A test only runs on an item after its prerequisites have passed it, and never twice, even while sampling. An item that isn't sampled stops at its first rejection.
-- If the tests have no side effects, an item passes exactly when all of them pass it, whatever the order and whether or not it's sampled.
-- The order only changes to one that costs less on the window, by at least `min_saving_percent`.
-- A sample has the verdict and cost of each test that ran, and only skips a test if a prerequisite didn't pass. A full window forgets its oldest sample. A call that fails records nothing.
+- An item passes only if every test ran and passed it, and is rejected only if a test rejected it.
+- If the tests have no side effects, `passes_timed` and `sample` pass an item exactly when all of the tests do, whatever the order and whether or not it's sampled. For `passes`, that sentence is only tested.
+- The order only changes to one whose total cost on the window is lower, by at least `min_saving_percent`. Adding up those totals is only tested.
+- A sample has the verdict and cost of each test that ran, and only skips a test if a prerequisite didn't pass. A call that fails records nothing.
 
 The proofs are checked with numbers as names and any table of verdicts as the tests, and they cover calls that don't panic.
 
-These are only tested, against a model, a plain version of the greedy rule and examples: which order is proposed, that a worthwhile one is adopted at the next review, that each sample reaches the window, the rate of sampling, the timing of tests, and which lists `Chain.new` accepts and refuses. A negative cost or an option out of range panics where it's written, and `Cost.of`, `Count.of` and `Percent.of` check a number from outside.
+These are only tested, against a model, a plain version of the whole chain and examples: which order is proposed, that it keeps the prerequisites, that a worthwhile one is adopted at the next review, that the window holds exactly the latest samples, which items are sampled and how often, the timing of tests, and which lists `Chain.new` accepts and refuses. A negative cost or an option out of range panics where it's written, and `Cost.of`, `Count.of` and `Percent.of` check a number from outside.

@@ -70,7 +70,7 @@ SetupError<Name: Shown + Copy> is Shown {
 pub type Chain<Name: Equal + Copy + Owned> {
   pub readonly tests: List<Name>,  // These stay as the user listed them.
   needs: List<List<Size>>,
-  ancestors: List<BitSet>,
+  ancestors: List<BitSet>,  // Each test's prerequisites, with theirs too.
   current: List<Size>,
   current_names: List<Name>,  // Looking each one up as an item runs would take 8% longer.
   options: Options,
