@@ -137,8 +137,6 @@ pub fn Chain.new(
   }
 
   for at, name in tests {
-    invariant tests[..at].all_distinct(each => each)
-
     if tests[..at].has(name) { fail :duplicate(name) }
   }
 
@@ -171,10 +169,7 @@ fn needs_by_position<Name: Equal + Copy + Owned>(
   }
 
   var needs = List.filled(tests.size, List<Size>())
-  for at, rule in prerequisites {
-    invariant needs.size == tests.size
-    invariant every done in prerequisites[..at] { lists_rule(tests, needs, done) }
-
+  for rule in prerequisites {
     first = tests.find(rule.first) else fail :unknown(rule.first)
     then = tests.find(rule.then) else fail :unknown(rule.then)
     needs[then].push(first)

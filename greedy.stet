@@ -25,7 +25,6 @@ pub fn all_prerequisites(order: [Size], needs: [List<Size>]) -> List<BitSet> {
 
   var sets = List.filled(needs.size, BitSet.new())
   for at, test in order {
-    invariant sets.size == needs.size
     invariant every done in order[..at] {
       done < needs.size and every needed in needs[done] { sets[done].has(needed) }
     }

@@ -66,7 +66,6 @@ pub fn first_order(needs: [List<Size>]) -> List<Size> fails Cycle {
   var draft = Draft.new(needs), waiting = List.filled_by(needs.size, test => Size(test))
   while not waiting.is_empty() {
     invariant draft.needs == needs and draft.order.size + waiting.size == needs.size
-    invariant every test in waiting { test < needs.size }
     decreases waiting.size
 
     at = waiting.find_where(test => draft.is_ready(test)) else fail find_cycle(draft, waiting[0])

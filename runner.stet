@@ -38,7 +38,7 @@ pub inline fn until_rejected<Name, E>(
   // Each name is read one test early, so it's at hand when a verdict was mispredicted.
   var name: read Name = names[0]
   for at in 1..names.size {
-    invariant identical(name, names[at - 1])
+    invariant identical(name, names[at - 1])  // That's the test which this pass runs.
     invariant every done in order[..at - 1] {
       any ask(asked, _) returned _ { asked == done }
     }
@@ -97,7 +97,6 @@ pub inline fn all_runnable<Name, E>(
 
   var sample = Sample.new(needs.size), passed = true
   for at, test in order {
-    invariant sample.bytes.size == needs.size
     invariant every ask(asked, _) returned verdict {
       asked < needs.size and order[..at].has(asked) and sample.verdict(asked) == verdict
     }
@@ -112,7 +111,6 @@ pub inline fn all_runnable<Name, E>(
         or any needed in needs[done] { order[..at].has(needed) and not sample.passed(needed) }
     }
 
-    invariant passed == every ask(_, _) returned verdict { verdict.passed }
     invariant if passed {
       every done in order[..at] { sample.passed(done) }
     }

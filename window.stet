@@ -197,6 +197,7 @@ inline fn score_in_plane(rows: [Row], test: Size, selection: Selection) -> (Int,
     for batch in selection.parts.chunks(rows_per_sum) {
       var sums: Sums = [0; block_size / 2]
       for at, part in batch {
+        // This lets the build drop the overflow guards in add_row.
         invariant every sum in sums { sum <= 2 * 255 * at }
 
         row = rows[part.first_row + test]
@@ -253,6 +254,7 @@ pub simd fn Window.replay(self, order: [Size], edit selection: Selection) -> i12
       for batch in order.chunks(rows_per_sum) {
         var sums: Sums = [0; block_size / 2]
         for at, test in batch {
+          // This lets the build drop the overflow guards in add_row.
           invariant every sum in sums { sum <= 2 * 255 * at }
 
           var bytes = [u8(0); block_size]
