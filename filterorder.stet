@@ -9,7 +9,6 @@
 pub module
 
 import bitset { BitSet }
-import hint
 import ./greedy
 import ./precedence { is_allowed }
 import ./runner { ask }
@@ -268,12 +267,11 @@ inline fn Chain.judge<Name: Equal + Copy + Owned, E>(
   runner.until_rejected(@current, @current_names, @needs, run)
 }
 
-fn Chain.judge_sample<Name: Equal + Copy + Owned, E>(
+// `simd` keeps this from being inlined into the caller's loop, which would slow the other items.
+simd fn Chain.judge_sample<Name: Equal + Copy + Owned, E>(
   edit self,
   run: fn(Name) -> Verdict fails E,
 ) -> Bool fails E {
-  hint.no_inline()  // This keeps the caller's loop small, since that's where the other items run.
-
   (passed, verdicts) = runner.all_runnable(@current, @current_names, @needs, run)
   @record(verdicts)
   passed

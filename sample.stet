@@ -1,7 +1,5 @@
 // What each test said about one item, packed as the window keeps it.
 
-import hint
-
 // A test's cost on one item, in any unit that all of the tests share.
 pub type Cost = Int where it >= 0
 
@@ -54,7 +52,6 @@ pub inline fn Sample.set(edit self, test: Size, verdict: Verdict) {
 }
 
 fn Sample.set_high_cost(edit self, test: Size, high: HighCost) {
-  hint.cold_path()
   @high_costs.grow_to(@bytes.size, 0)
   @high_costs[test] = high
 }

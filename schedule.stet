@@ -4,7 +4,6 @@
 // only ever see one phase of a stream that repeats. The draws are made ahead of time, so all that
 // most items do is count down.
 
-import hint
 import random
 import ./draws
 
@@ -42,9 +41,8 @@ pub inline fn Schedule.advance(edit self) -> Bool {
   false
 }
 
-fn Schedule.end_gap(edit self) -> Bool {
-  hint.no_inline()
-
+// `simd` keeps this from being inlined into the caller's loop.
+simd fn Schedule.end_gap(edit self) -> Bool {
   is_sampled = @gap_ends_in_sample
   if @single_draws == long_stream and u64(@one_in).is_power_of_two() {
     @take_gap_from_batch()
