@@ -1,4 +1,4 @@
-import ./window { Selection }
+import ./window { Selection, sample_in }
 
 type Check = parses | has_price | in_stock
 
@@ -170,5 +170,5 @@ test "timed tests are ordered by how long they take, and only samples read the c
 
   expect chain.order()[0] == :in_stock
   expect readings == 2 * 3 * chain.sample_count and chain.sample_count < 40
-  expect chain.window.sample_in(0).map(verdict => verdict.cost) == [30_000, 20_000, 10_000]
+  expect sample_in(chain.window, 0).map(verdict => verdict.cost) == [30_000, 20_000, 10_000]
 }

@@ -5,11 +5,14 @@
 // cost, and its top bit is set if the test didn't pass. A larger cost goes on in further planes of
 // the same shape, 7 bits in each. A plane is only added once a cost needs it.
 
+part proofs/window_add
+
 import masks
 import ./sample { HighCost, Sample, Verdict, stop_flag }
 
 const block_size = 64
 const digit_bits = 7
+const max_planes = 9  // That's enough for any Int.
 
 type Row = [u8; block_size]
 
@@ -23,21 +26,51 @@ pub type Window {
 }
   claim @size <= @capacity and @oldest < @capacity
   claim @oldest == 0 or @size == @capacity
-  claim 1 <= @planes.size <= 9
+  claim 1 <= @planes.size <= max_planes
   claim every plane in @planes { plane.size == @size.ceil_div(block_size) * @test_count }
 
 // The samples that the bytes stand for, oldest first.
 pub spec fn Window.samples(self) -> [[Verdict]] {
-  range_list(0, @size).map(age => @sample_in((@oldest + age) % @size))
+  opaque
+
+  claim result.size == @size
+
+  @by_slot()[@oldest..] + @by_slot()[..@oldest]
 }
 
-pub fn Window.sample_in(self, slot: Size) -> List<Verdict> {
-  List.filled_by(@test_count, test => {
-    row = slot / block_size * @test_count + test
-    var cost = 0
-    for plane in reverse @planes { cost = cost * 128 + plane[row][slot % block_size] % 128 }
-    Verdict { passed: @planes[0][row][slot % block_size] < stop_flag, cost }
-  })
+spec fn Window.by_slot(self) -> [[Verdict]] {
+  range_list(0, @size).map(slot => @sample_at(slot / block_size * @test_count, slot % block_size))
+}
+
+spec fn Window.sample_at(self, first_row: Int, lane: Int) -> [Verdict] {
+  opaque
+
+  claim result.size == @test_count
+
+  range_list(0, @test_count).map(test => verdict_at(@planes, first_row + test, lane))
+}
+
+spec fn verdict_at(planes: [List<Row>], row: Int, lane: Int) -> Verdict {
+  Verdict {
+    passed: byte_at(planes, 0, row, lane) < stop_flag,
+    cost: low_digits(planes, max_planes, row, lane),
+  }
+}
+
+// The part of a cost that's in the first `count` planes.
+spec fn low_digits(planes: [List<Row>], count: Int, row: Int, lane: Int) -> Int {
+  require 0 <= count <= max_planes
+  claim 0 <= result < 1 << (digit_bits * count)
+
+  if count == 0 { return 0 }
+  digit = Int(byte_at(planes, count - 1, row, lane)) % stop_flag
+  low_digits(planes, count - 1, row, lane) + (digit << (digit_bits * (count - 1)))
+}
+
+// A plane or a row that hasn't been added yet counts as zeros.
+spec fn byte_at(planes: [List<Row>], place: Int, row: Int, lane: Int) -> u8 {
+  is_stored = 0 <= place < planes.size and 0 <= row < planes[place].size and 0 <= lane < block_size
+  if is_stored { planes[place][row][lane] } else { 0 }
 }
 
 pub fn Window.new(capacity: Int, test_count: Size) -> Window {
@@ -52,35 +85,99 @@ pub fn Window.add(edit self, sample: Sample) {
 
   spec all = (old self).samples() + [sample.verdicts()]
 
-  tested claim @samples() == all[max(0, all.size - @capacity)..]
-  claim @capacity == old @capacity
+  claim @samples() == all[max(0, all.size - @capacity)..]
+  claim @capacity == old @capacity and @test_count == old @test_count
 
   slot = @take_slot()
   first = slot / block_size * @test_count
   lane = slot % block_size
-  edit rows = @planes[0][first..first + sample.bytes.size]
-  for test, byte in sample.bytes { rows[test][lane] = byte }
+  write_bytes(edit @planes[0][first..first + sample.bytes.size], lane, sample.bytes)
+  spec written = @planes
+  prove every row in 0..written[0].size {
+    every k in 0..block_size {
+      written[0][row][k]
+        == if k == lane and first <= row < first + @test_count {
+          sample.bytes[row - first]
+        } else {
+          byte_at(old @planes, 0, row, k)
+        }
+    }
+  }
+
   if @planes.size > 1 or not sample.high_costs.is_empty() {
     @add_high_costs(first, lane, sample.high_costs)
   }
+
+  prove every place in 1..max_planes {
+    has_digits(@planes, old @planes, place, first, lane, sample.high_costs, @test_count)
+  }
+
+  proof holds_new_sample(old self, self, sample, slot)
+}
+
+inline fn write_bytes(edit rows: [Row], lane: Size, bytes: [u8]) {
+  proved require rows.size == bytes.size
+  claim every test, row in rows {
+    every k in 0..block_size {
+      row[k] == if k == lane { bytes[test] } else { (old rows)[test][k] }
+    }
+  }
+
+  for test, byte in bytes { rows[test][lane] = byte }
 }
 
 // Every further plane is written, even with zeros, since the slot may have held larger costs.
 fn Window.add_high_costs(edit self, first: Size, lane: Size, high_costs: [HighCost]) {
+  proved require lane < block_size and first + @test_count <= @planes[0].size
+  proved require high_costs.is_empty() or high_costs.size == @test_count
+  claim @planes[0] == old @planes[0]
+  claim every place in 1..max_planes {
+    has_digits(@planes, old @planes, place, first, lane, high_costs, @test_count)
+  }
+
   places = 1 + u64(high_costs.max() else 0).bit_width().ceil_div(digit_bits)
   for _ in @planes.size..places {
+    invariant has_same_bytes(@planes, old @planes)
+
     @planes.push(List.filled(@planes[0].size, [u8(0); block_size]))
   }
 
+  prove every place in @planes.size..max_planes {
+    every high in high_costs { high >> (digit_bits * (place - 1)) == 0 }
+  } by {
+    cases place
+  }
+
+  spec grown = @planes
   for place in 1..@planes.size {
-    for test, edit row in @planes[place][first..first + @test_count] {
-      high = if high_costs.is_empty() { 0 } else { high_costs[test] }
-      row[lane] = u8((high >> (digit_bits * (place - 1))) % stop_flag)
+    invariant @planes.size == grown.size and @planes[0] == grown[0]
+    invariant every later in place..@planes.size { @planes[later] == grown[later] }
+    invariant every done in 1..place {
+      has_digits(@planes, grown, done, first, lane, high_costs, @test_count)
     }
+
+    write_digits(edit @planes[place][first..first + @test_count], place, lane, high_costs)
+  }
+}
+
+inline fn write_digits(edit rows: [Row], place: Size, lane: Size, high_costs: [HighCost]) {
+  proved require 1 <= place < max_planes
+  claim every test, row in rows {
+    every k in 0..block_size {
+      row[k]
+        == if k == lane { high_digit(high_costs, test, place) } else { Int((old rows)[test][k]) }
+    }
+  }
+
+  for test, edit row in rows {
+    high = if high_costs.is_empty() { 0 } else { high_costs[test] }
+    row[lane] = u8((high >> (digit_bits * (place - 1))) % stop_flag)
   }
 }
 
 fn Window.take_slot(edit self) -> Size {
+  claim is_next_slot(old self, self, result) and has_same_bytes(@planes, old @planes)
+
   if @size == @capacity {
     slot = @oldest
     @oldest = if slot + 1 == @capacity { 0 } else { slot + 1 }

@@ -2,10 +2,20 @@ import random
 import ./plain { plain_cost }
 import ./sample { sample_of }
 
+// Reads a sample back from its bytes.
+pub fn sample_in(window: Window, slot: Size) -> List<Verdict> {
+  List.filled_by(window.test_count, test => {
+    row = slot / block_size * window.test_count + test
+    var cost = 0
+    for plane in reverse window.planes { cost = cost * 128 + plane[row][slot % block_size] % 128 }
+    Verdict { passed: window.planes[0][row][slot % block_size] < stop_flag, cost }
+  })
+}
+
 test "a full window forgets its oldest samples" {
   var window = Window.new(2, 1)
   for cost in 1..=5 { window.add(sample_of([Verdict { passed: true, cost }])) }
-  expect [0, 1].map(slot => window.sample_in(slot)[0].cost).sorted() == [4, 5]
+  expect [0, 1].map(slot => sample_in(window, slot)[0].cost).sorted() == [4, 5]
 }
 
 test "an order pays for each item up to its first rejection" {
@@ -31,7 +41,7 @@ test "a cost at the edge of a plane comes back exactly, and leaves nothing behin
   var window = Window.new(2, 1)
   window.add(sample_of(small))
   window.add(sample_of([Verdict { passed: false, cost }]))
-  expect window.sample_in(0) == small and window.sample_in(1) == [Verdict { passed: false, cost }]
+  expect sample_in(window, 0) == small and sample_in(window, 1) == [Verdict { passed: false, cost }]
   for _ in 0..2 { window.add(sample_of(small)) }
   expect window.cost([0]) == 6
 }
