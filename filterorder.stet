@@ -89,7 +89,7 @@ pub type Chain<Name: Equal + Copy + Owned> {
   claim every pub method {
     @tests == old @tests and @needs == old @needs and @options == old @options
   }
-  claim every pub method { @keeps_or_seems_better(old self) }
+  claim every pub method { @keeps_or_improves(old self) }
 
 // Whether this is one of the chain's prerequisites, which are kept by position.
 pub spec fn Chain.has_rule(self, rule: Prerequisite<Name>) -> Bool {
@@ -113,15 +113,6 @@ spec fn Chain.keeps_or_improves(self, earlier: Chain<Name>) -> Bool {
   after = cost_on_samples(@current, @window.samples())
   @current == earlier.current
     or (after < before and 100 * after <= (100 - earlier.options.min_saving_percent) * before)
-}
-
-// The same, going by what `Window.cost` says.
-spec fn Chain.keeps_or_seems_better(self, earlier: Chain<Name>) -> Bool {
-  @current == earlier.current or {
-    before = @window.cost(earlier.current)
-    after = @window.cost(@current)
-    after < before and 100 * after <= (100 - earlier.options.min_saving_percent) * before
-  }
 }
 
 // Starts with the tests in the order given, except that each waits for its prerequisites.
@@ -261,7 +252,7 @@ inline fn Chain.judge<Name: Equal + Copy + Owned, E>(
   }
 
   claim if fails or not is_sampled { identical(self, old self) }
-  tested claim @keeps_or_improves(old self)
+  claim @keeps_or_improves(old self)
 
   if is_sampled { return @judge_sample(run) }
   runner.until_rejected(@current, @current_names, @needs, run)

@@ -5,7 +5,7 @@
 // cost, and its top bit is set if the test didn't pass. A larger cost goes on in further planes of
 // the same shape, 7 bits in each. A plane is only added once a cost needs it.
 
-part proofs/window_add
+part proofs/window_add, proofs/window_cost
 
 import masks
 import ./sample { HighCost, Sample, Verdict, stop_flag }
@@ -224,6 +224,8 @@ inline fn Selection.list_if_few(edit self) {
 }
 
 pub inline fn Window.select_all(self) -> Selection {
+  claim @is_all(result)
+
   var parts = List.filled_by(@size.ceil_div(block_size), block => {
     Part { lanes: [255; block_size], first_row: block * @test_count }
   })
@@ -266,10 +268,15 @@ type Sums = [u16; block_size / 2]
 const rows_per_sum = 128
 
 inline fn add_row(edit sums: Sums, bytes: Row) {
+  claim every k in 0..block_size / 2 { sums[k] == (old sums)[k] + bytes[2 * k] + bytes[2 * k + 1] }
+  claim sums.sum() == (old sums).sum() + bytes.sum()
+
   for k in 0..block_size / 2 { sums[k] += u16(bytes[2 * k]) + u16(bytes[2 * k + 1]) }
 }
 
 inline fn total_of(sums: Sums) -> Int {
+  claim result == sums.sum()
+
   var total: u32 = 0
   for k in 0..block_size / 2 { total += sums[k] }
   total
@@ -333,43 +340,97 @@ pub spec fn cost_on_samples(order: [Size], samples: [[Verdict]]) -> Int {
 }
 
 pub fn Window.cost(self, order: [Size]) -> i128 {
-  tested claim result == cost_on_samples(order, @samples())
+  claim result == cost_on_samples(order, @samples())
 
   var selection = @select_all()
+  proof all_parts_cover_the_samples(self, order, selection)
   @replay(order, edit selection)
 }
 
 // Returns what the order costs on these samples, and keeps those that pass all of it.
 pub simd fn Window.replay(self, order: [Size], edit selection: Selection) -> i128 {
+  spec parts = old selection.parts
+
+  claim if parts.all(part => is_mask(part.lanes)) {
+    result == parts.sum(part => @cost_on_part(order, part))
+  }
+
   var total: i128 = 0
-  for edit part in selection.parts {
-    flags = @planes[0][part.first_row..][..@test_count]
-    start = part.lanes
-    for place, plane in @planes {
-      rows = plane[part.first_row..][..@test_count]
-      var lanes = start
-      for batch in order.chunks(rows_per_sum) {
-        var sums: Sums = [0; block_size / 2]
-        for at, test in batch {
-          // This lets the build drop the overflow guards in add_row.
-          invariant every sum in sums { sum <= 2 * 255 * at }
-
-          var bytes = [u8(0); block_size]
-          for k in 0..block_size { bytes[k] = rows[test][k] & lanes[k] & 127 }
-          add_row(edit sums, bytes)
-          for k in 0..block_size {
-            lanes[k] = if flags[test][k] >= stop_flag { 0 } else { lanes[k] }
-          }
-        }
-
-        total += i128(total_of(sums)) << (digit_bits * place)
-      }
-
-      part.lanes = lanes
+  for at, edit part in selection.parts {
+    invariant selection.parts[at..] == parts[at..]
+    invariant if parts.all(part => is_mask(part.lanes)) {
+      total == parts[..at].sum(done => @cost_on_part(order, done))
     }
+
+    total += @replay_part(order, edit part)
   }
 
   selection.parts.retain(part => has_any(part.lanes))
   selection.spots.clear()
+  total
+}
+
+inline fn Window.replay_part(self, order: [Size], edit part: Part) -> i128 {
+  claim if is_mask(old part.lanes) { result == @cost_on_part(order, old part) }
+
+  flags = @planes[0][part.first_row..][..@test_count]
+  start = part.lanes
+  var total: i128 = 0
+  for place, plane in @planes {
+    invariant part.first_row == old part.first_row
+    invariant if is_mask(start) { total == @low_cost_on_part(order, old part, place) }
+
+    rows = plane[part.first_row..][..@test_count]
+    var lanes = start
+    total += i128(replay_plane(order, flags, rows, edit lanes)) << (digit_bits * place)
+    proof one_more_plane(self, order, old part, place)
+    part.lanes = lanes
+  }
+
+  proof all_planes(self, order, old part)
+  total
+}
+
+// Adds up the digits that one plane has of the costs.
+inline fn replay_plane(order: [Size], flags: [Row], rows: [Row], edit lanes: Row) -> Int {
+  claim if is_mask(old lanes) { result == digits_paid(order, flags, rows, old lanes) }
+
+  var total = 0, from: Size = 0
+  while from < order.size {
+    invariant if is_mask(old lanes) {
+      is_mask(lanes)
+        and total + digits_paid(order[from..], flags, rows, lanes)
+          == digits_paid(order, flags, rows, old lanes)
+    }
+
+    end = min(from + rows_per_sum, order.size)
+    var sums: Sums = [0; block_size / 2]
+    for at, test in order[from..end] {
+      // This lets the build drop the overflow guards in add_row.
+      invariant every sum in sums { sum <= 2 * 255 * at }
+      invariant if is_mask(old lanes) {
+        is_mask(lanes)
+          and total + sums.sum() + digits_paid(order[from + at..], flags, rows, lanes)
+            == digits_paid(order, flags, rows, old lanes)
+      }
+
+      spec before = lanes
+      var bytes = [u8(0); block_size]
+      for k in 0..block_size { bytes[k] = rows[test][k] & lanes[k] & 127 }
+      add_row(edit sums, bytes)
+      for k in 0..block_size {
+        lanes[k] = if flags[test][k] >= stop_flag { 0 } else { lanes[k] }
+      }
+
+      prove test < flags.size and test < rows.size and order[from + at..][0] == test
+      proof if is_mask(before) {
+        one_more_test(order[from + at..], flags, rows, before, bytes, lanes)
+      }
+    }
+
+    total += total_of(sums)
+    from = end
+  }
+
   total
 }
