@@ -107,8 +107,24 @@ spec fn lists_rule<Name: Equal + Copy + Owned>(
     and needs[then].has(first)
 }
 
+// In the claims, a call of `ask` is a run of one test. Each is given the name at that position.
+spec fn asks_by_name<Name: Equal + Copy + Owned>(tests: [Name]) -> Bool {
+  (every ask<Name>(test, name) returned _ { test < tests.size and name == tests[test] })
+    and every ask<Name>(test, name) failed _ { test < tests.size and name == tests[test] }
+}
+
+// An item passes only if every test ran and passed it, and is rejected only if one rejected it.
+spec fn is_what_tests_said<Name: Equal + Copy + Owned>(passed: Bool, tests: [Name]) -> Bool {
+  passed == (every ask<Name> returned verdict { verdict.passed })
+    and (not passed or every test in 0..tests.size {
+      any ask<Name>(asked) returned _ { asked == test }
+    })
+}
+
 // If the order has changed, it costs less on the window than the earlier one, and by enough.
 spec fn Chain.keeps_or_improves(self, earlier: Chain<Name>) -> Bool {
+  opaque
+
   before = cost_on_samples(earlier.current, @window.samples())
   after = cost_on_samples(@current, @window.samples())
   @current == earlier.current
@@ -189,6 +205,9 @@ pub inline fn Chain.passes<Name: Equal + Copy + Owned, E>(
   edit self,
   run: fn(Name) -> Verdict fails E,
 ) -> Bool fails E {
+  claim asks_by_name(old @tests) and fails == ask<Name> failed _
+  claim if succeeds { is_what_tests_said(result, @tests) }
+
   is_sampled = @schedule.advance()
   @judge(is_sampled, run)
 }
@@ -200,6 +219,9 @@ pub inline fn Chain.passes_timed<Name: Equal + Copy + Owned, E>(
   now: fn() -> MonotonicTime,
   run: fn(Name) -> Bool fails E,
 ) -> Bool fails E {
+  claim asks_by_name(old @tests) and fails == ask<Name> failed _
+  claim if succeeds { is_what_tests_said(result, @tests) }
+
   is_sampled = @schedule.advance()
   @judge(is_sampled, name => {
     if not is_sampled { return Verdict { passed: run(name), cost: 0 } }
@@ -215,40 +237,35 @@ pub fn Chain.sample<Name: Equal + Copy + Owned, E>(
   edit self,
   run: fn(Name) -> Verdict fails E,
 ) -> Bool fails E {
+  claim asks_by_name(old @tests) and fails == ask<Name> failed _
+  claim if succeeds { is_what_tests_said(result, @tests) }
+
   @judge(true, run)
 }
 
-// Every item comes through here. In the claims, a call of `ask` is a run of one test.
+// Every item comes through here.
 inline fn Chain.judge<Name: Equal + Copy + Owned, E>(
   edit self,
   is_sampled: Bool,
   run: fn(Name) -> Verdict fails E,
 ) -> Bool fails E {
-  // An item passes only if every test ran and passed it, and is rejected only if one rejected it.
-  claim if succeeds {
-    result == every ask(_, _) returned verdict { verdict.passed }
-  }
-
-  claim if succeeds and result {
-    every test in 0..@tests.size {
-      any ask(asked, _) returned _ { asked == test }
-    }
-  }
+  claim asks_by_name(old @tests) and fails == ask<Name> failed _
+  claim if succeeds { is_what_tests_said(result, @tests) }
 
   // A test only runs after its prerequisites have passed, and never runs twice.
-  claim before ask(test, _) {
+  claim before ask<Name>(test) {
     every needed in (old @needs)[test] {
-      any ask(asked, _) returned verdict { asked == needed and verdict.passed }
+      any ask<Name>(asked) returned verdict { asked == needed and verdict.passed }
     }
   }
 
-  claim before ask(test, _) {
-    every ask(earlier, _) returned _ { earlier != test }
+  claim before ask<Name>(test) {
+    every ask<Name>(earlier) returned _ { earlier != test }
   }
 
   // Only a sampled item goes on after a rejection.
-  claim before ask(_, _) {
-    is_sampled or every ask(_, _) returned verdict { verdict.passed }
+  claim before ask<Name> {
+    is_sampled or every ask<Name> returned verdict { verdict.passed }
   }
 
   claim if fails or not is_sampled { identical(self, old self) }

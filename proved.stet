@@ -13,20 +13,25 @@ spec fn Item.passes(self, name: Int) -> Bool {
   @verdicts.get(name) is some(verdict) and verdict.passed
 }
 
-// The right side doesn't mention the order, the window or whether the item is sampled.
+// The last claim's right side doesn't mention the order, the window or whether the item is sampled.
+// The others lead up to it.
 pub fn passes_if_every_test_does(edit chain: Chain<Int>, item: Item) -> Bool {
-  tested claim every runner.ask(test, _) returned verdict {
+  claim every runner.ask<Int>(_, name) returned verdict { verdict.passed == item.passes(name) }
+  claim every runner.ask<Int>(_, name) failed _ { not item.passes(name) }
+  claim every runner.ask<Int>(test) returned verdict {
     test < (old chain.tests).size and verdict.passed == item.passes((old chain.tests)[test])
   }
 
-  tested claim (succeeds and result) == (old chain.tests).all(name => item.passes(name))
+  claim (succeeds and result) == (old chain.tests).all(name => item.passes(name))
 
   chain.passes(name => item.verdict(name))
 }
 
 // The same goes for timed tests, whatever the clock says.
 pub fn passes_timed_if_every_test_does(edit chain: Chain<Int>, item: Item) -> Bool {
-  claim every runner.ask(test, _) returned verdict {
+  claim every runner.ask<Int>(_, name) returned verdict { verdict.passed == item.passes(name) }
+  claim every runner.ask<Int>(_, name) failed _ { not item.passes(name) }
+  claim every runner.ask<Int>(test) returned verdict {
     test < (old chain.tests).size and verdict.passed == item.passes((old chain.tests)[test])
   }
 
@@ -37,7 +42,9 @@ pub fn passes_timed_if_every_test_does(edit chain: Chain<Int>, item: Item) -> Bo
 
 // And for an item that the user chooses to sample.
 pub fn sample_passes_if_every_test_does(edit chain: Chain<Int>, item: Item) -> Bool {
-  claim every runner.ask(test, _) returned verdict {
+  claim every runner.ask<Int>(_, name) returned verdict { verdict.passed == item.passes(name) }
+  claim every runner.ask<Int>(_, name) failed _ { not item.passes(name) }
+  claim every runner.ask<Int>(test) returned verdict {
     test < (old chain.tests).size and verdict.passed == item.passes((old chain.tests)[test])
   }
 

@@ -1,6 +1,5 @@
 import random
 
-// The claims on passes_if_every_test_does are checked on each of these calls.
 test "an item passes exactly when every test does, even if some of them fail" (seed: Int) {
   var rng = random.new(seed), tests = List.filled_by(rng.between(2, 6), test => 10 * test)
   rng.shuffle(edit tests)

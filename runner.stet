@@ -3,8 +3,23 @@
 import ./precedence { is_allowed }
 import ./sample { Sample, Verdict, skipped }
 
-// Every test is run through here, so that claims can say when one may run.
-pub fn ask<E>(test: Size, run: fn(Size) -> Verdict fails E) -> Verdict fails E { run(test) }
+// Every test is run through here, so that claims can say when one may run. `_test` is its position
+// in the user's list, and is only there for them.
+pub inline fn ask<Name, E>(_test: Size, name: Name, run: fn(Name) -> Verdict fails E) -> Verdict
+    fails E {
+  run(name)
+}
+
+spec fn asks_by_name<Name>(order: [Size], names: [Name]) -> Bool {
+  (every ask<Name>(test, name) returned _ { is_named(order, names, test, name) })
+    and every ask<Name>(test, name) failed _ { is_named(order, names, test, name) }
+}
+
+spec fn is_named<Name>(order: [Size], names: [Name], test: Size, name: Name) -> Bool {
+  any at, listed in order {
+    listed == test and at < names.size and identical(name, names[at])
+  }
+}
 
 // Runs the tests in order until one rejects the item, and returns whether none did. `names` has
 // their names in that same order, and is all that the built loop reads.
@@ -16,20 +31,23 @@ pub inline fn until_rejected<Name, E>(
 ) -> Bool fails E {
   proved require is_allowed(order, needs)
   require names.size == order.size
-  claim before ask(test, _) {
+  claim asks_by_name(order, names)
+  claim fails == ask<Name> failed _
+  claim before ask<Name>(test) {
     every needed in needs[test] {
-      any ask(asked, _) returned verdict { asked == needed and verdict.passed }
+      any ask<Name>(asked) returned verdict { asked == needed and verdict.passed }
     }
   }
 
-  claim before ask(test, _) { ask(test, _) never called }
-  claim before ask(_, _) {
-    every ask(_, _) returned verdict { verdict.passed }
+  claim before ask<Name>(test) { ask<Name>(test) never called }
+
+  claim before ask<Name> {
+    every ask<Name> returned verdict { verdict.passed }
   }
 
   claim if succeeds and result {
     every test in 0..needs.size {
-      any ask(asked, _) returned _ { asked == test }
+      any ask<Name>(asked) returned _ { asked == test }
     }
   }
 
@@ -39,16 +57,17 @@ pub inline fn until_rejected<Name, E>(
   var name: read Name = names[0]
   for at in 1..names.size {
     invariant identical(name, names[at - 1])  // That's the test which this pass runs.
+    invariant every ask<Name>(asked) returned _ { order[..at - 1].has(asked) }
     invariant every done in order[..at - 1] {
-      any ask(asked, _) returned _ { asked == done }
+      any ask<Name>(asked) returned _ { asked == done }
     }
 
     next = names[at]
-    if not ask(order[at - 1], _ => run(name)).passed { return false }
+    if not ask(order[at - 1], name, run).passed { return false }
     name = next
   }
 
-  ask(order[order.size - 1], _ => run(name)).passed
+  ask(order[order.size - 1], name, run).passed
 }
 
 // Runs every test whose prerequisites pass, even after a rejection. Returns whether they all
@@ -61,53 +80,56 @@ pub inline fn all_runnable<Name, E>(
 ) -> (Bool, Sample) fails E {
   proved require is_allowed(order, needs)
   require names.size == order.size
-  claim before ask(test, _) {
+  claim asks_by_name(order, names)
+  claim fails == ask<Name> failed _
+  claim before ask<Name>(test) {
     every needed in needs[test] {
-      any ask(asked, _) returned verdict { asked == needed and verdict.passed }
+      any ask<Name>(asked) returned verdict { asked == needed and verdict.passed }
     }
   }
 
-  claim before ask(test, _) {
-    every ask(earlier, _) returned _ { earlier != test }
+  claim before ask<Name>(test) {
+    every ask<Name>(earlier) returned _ { earlier != test }
   }
 
   claim if succeeds {
-    result.1.bytes.size == needs.size and every ask(test, _) returned verdict {
+    result.1.bytes.size == needs.size and every ask<Name>(test) returned verdict {
       test < needs.size and result.1.verdict(test) == verdict
     }
   }
 
   claim if succeeds {
     every test in 0..needs.size {
-      (any ask(asked, _) returned answer { asked == test and answer == result.1.verdict(test) })
+      (any ask<Name>(asked) returned answer { asked == test and answer == result.1.verdict(test) })
         or (result.1.verdict(test) == skipped
           and any needed in needs[test] { not result.1.passed(needed) })
     }
   }
 
   claim if succeeds {
-    result.0 == every ask(_, _) returned verdict { verdict.passed }
+    result.0 == every ask<Name> returned verdict { verdict.passed }
   }
 
   claim if succeeds and result.0 {
     every test in 0..needs.size {
-      any ask(asked, _) returned _ { asked == test }
+      any ask<Name>(asked) returned _ { asked == test }
     }
   }
 
   var sample = Sample.new(needs.size), passed = true
   for at, test in order {
-    invariant every ask(asked, _) returned verdict {
+    invariant every ask<Name>(asked) returned verdict {
       asked < needs.size and order[..at].has(asked) and sample.verdict(asked) == verdict
     }
 
     invariant every known in 0..needs.size {
-      sample.verdict(known) == skipped
-        or any ask(asked, _) returned answer { asked == known and answer == sample.verdict(known) }
+      sample.verdict(known) == skipped or any ask<Name>(asked) returned answer {
+        asked == known and answer == sample.verdict(known)
+      }
     }
 
     invariant every done in order[..at] {
-      (any ask(asked, _) returned answer { asked == done and answer == sample.verdict(done) })
+      (any ask<Name>(asked) returned answer { asked == done and answer == sample.verdict(done) })
         or any needed in needs[done] { order[..at].has(needed) and not sample.passed(needed) }
     }
 
@@ -124,7 +146,7 @@ pub inline fn all_runnable<Name, E>(
 
     if is_runnable {
       name = names[at]
-      verdict = ask(test, _ => run(name))
+      verdict = ask(test, name, run)
       sample.set(test, verdict)
       passed = passed & verdict.passed
     }
