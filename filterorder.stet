@@ -11,10 +11,10 @@ pub module
 import bitset { BitSet }
 import ./greedy
 import ./precedence { is_allowed }
-import ./runner { ask }
+import ./runner { ask, is_what_tests_said }
 import ./sample { Sample }
 import ./schedule { Schedule }
-import ./window { Window, cost_on_samples }
+import ./window { Window, cost_on_samples, latest }
 
 // A test's cost on one item, in any unit that all of the tests share. It can't be negative.
 pub type Cost = sample.Cost
@@ -86,10 +86,17 @@ pub type Chain<Name: Equal + Copy + Owned> {
   claim @current_names.size == @current.size
   claim every at, test in @current { @current_names[at] == @tests[test] }
   claim @tests.all_distinct(name => name)
+  claim @window.capacity == @options.window_size and @window.test_count == @tests.size
   claim every pub method {
     @tests == old @tests and @needs == old @needs and @options == old @options
   }
   claim every pub method { @keeps_or_improves(old self) }
+  claim every pub method {
+    (succeeds and @has_recorded_item(old self)) or @has_learned_nothing(old self)
+  }
+  claim every pub method {
+    fails or Schedule.advance never returned true or @has_recorded_item(old self)
+  }
 
 // Whether this is one of the chain's prerequisites, which are kept by position.
 pub spec fn Chain.has_rule(self, rule: Prerequisite<Name>) -> Bool {
@@ -113,12 +120,17 @@ spec fn asks_by_name<Name: Equal + Copy + Owned>(tests: [Name]) -> Bool {
     and every ask<Name>(test, name) failed _ { test < tests.size and name == tests[test] }
 }
 
-// An item passes only if every test ran and passed it, and is rejected only if one rejected it.
-spec fn is_what_tests_said<Name: Equal + Copy + Owned>(passed: Bool, tests: [Name]) -> Bool {
-  passed == (every ask<Name> returned verdict { verdict.passed })
-    and (not passed or every test in 0..tests.size {
-      any ask<Name>(asked) returned _ { asked == test }
-    })
+// The window's newest sample is this call's item, and the others are the latest that it had before.
+spec fn Chain.has_recorded_item(self, earlier: Chain<Name>) -> Bool {
+  @window.samples().last() is some(newest)
+    and runner.is_record_of_item<Name>(newest, @needs)
+    and @window.samples() == latest(earlier.window.samples() + [newest], @options.window_size)
+    and @sample_count == earlier.sample_count + 1
+}
+
+// Nothing has changed but the countdown to the next sample.
+spec fn Chain.has_learned_nothing(self, earlier: Chain<Name>) -> Bool {
+  identical(self, Chain { ..earlier, schedule: @schedule })
 }
 
 // If the order has changed, it costs less on the window than the earlier one, and by enough.
@@ -138,6 +150,10 @@ pub fn Chain.new(
   options: Options = Options {},
 ) -> Chain<Name> fails SetupError<Name> {
   claim if succeeds { result.tests == tests and result.options == options }
+  claim if succeeds {
+    result.window.samples().is_empty() and result.sample_count == 0
+  }
+
   claim if succeeds {
     every rule in prerequisites { result.has_rule(rule) }
   }
@@ -206,7 +222,7 @@ pub inline fn Chain.passes<Name: Equal + Copy + Owned, E>(
   run: fn(Name) -> Verdict fails E,
 ) -> Bool fails E {
   claim asks_by_name(old @tests) and fails == ask<Name> failed _
-  claim if succeeds { is_what_tests_said(result, @tests) }
+  claim if succeeds { is_what_tests_said<Name>(result, @tests.size) }
 
   is_sampled = @schedule.advance()
   @judge(is_sampled, run)
@@ -220,7 +236,7 @@ pub inline fn Chain.passes_timed<Name: Equal + Copy + Owned, E>(
   run: fn(Name) -> Bool fails E,
 ) -> Bool fails E {
   claim asks_by_name(old @tests) and fails == ask<Name> failed _
-  claim if succeeds { is_what_tests_said(result, @tests) }
+  claim if succeeds { is_what_tests_said<Name>(result, @tests.size) }
 
   is_sampled = @schedule.advance()
   @judge(is_sampled, name => {
@@ -238,19 +254,20 @@ pub fn Chain.sample<Name: Equal + Copy + Owned, E>(
   run: fn(Name) -> Verdict fails E,
 ) -> Bool fails E {
   claim asks_by_name(old @tests) and fails == ask<Name> failed _
-  claim if succeeds { is_what_tests_said(result, @tests) }
+  claim if succeeds { is_what_tests_said<Name>(result, @tests.size) }
+  claim if succeeds { @has_recorded_item(old self) }
 
   @judge(true, run)
 }
 
 // Every item comes through here.
-inline fn Chain.judge<Name: Equal + Copy + Owned, E>(
+internal inline fn Chain.judge<Name: Equal + Copy + Owned, E>(
   edit self,
   is_sampled: Bool,
   run: fn(Name) -> Verdict fails E,
 ) -> Bool fails E {
   claim asks_by_name(old @tests) and fails == ask<Name> failed _
-  claim if succeeds { is_what_tests_said(result, @tests) }
+  claim if succeeds { is_what_tests_said<Name>(result, @tests.size) }
 
   // A test only runs after its prerequisites have passed, and never runs twice.
   claim before ask<Name>(test) {
@@ -269,6 +286,7 @@ inline fn Chain.judge<Name: Equal + Copy + Owned, E>(
   }
 
   claim if fails or not is_sampled { identical(self, old self) }
+  claim if succeeds and is_sampled { @has_recorded_item(old self) }
   claim @keeps_or_improves(old self)
 
   if is_sampled { return @judge_sample(run) }
@@ -276,22 +294,32 @@ inline fn Chain.judge<Name: Equal + Copy + Owned, E>(
 }
 
 // `simd` keeps this from being inlined into the caller's loop, which would slow the other items.
-simd fn Chain.judge_sample<Name: Equal + Copy + Owned, E>(
+internal simd fn Chain.judge_sample<Name: Equal + Copy + Owned, E>(
   edit self,
   run: fn(Name) -> Verdict fails E,
 ) -> Bool fails E {
+  claim asks_by_name(old @tests) and fails == ask<Name> failed _
+  claim if succeeds { is_what_tests_said<Name>(result, @tests.size) }
+  claim if fails { identical(self, old self) } else { @has_recorded_item(old self) }
+
   (passed, verdicts) = runner.all_runnable(@current, @current_names, @needs, run)
   @record(verdicts)
   passed
 }
 
 fn Chain.record(edit self, verdicts: Sample) {
+  claim @window.samples()
+    == latest((old @window).samples() + [verdicts.verdicts()], @options.window_size)
+  claim @sample_count == old @sample_count + 1 and @keeps_or_improves(old self)
+
   @window.add(verdicts)
   @sample_count += 1
   if @sample_count % @options.review_every == 0 { @review() }
 }
 
 fn Chain.review(edit self) {
+  claim @keeps_or_improves(old self)
+
   // Most proposals wouldn't save enough, and the limit ends those after their first few tests.
   var accepted = @window.select_all()
   limit = @window.replay(@current, edit accepted) * (100 - @options.min_saving_percent) / 100

@@ -65,6 +65,13 @@ test "a skipped test's dependents are skipped too" {
   expect try_item(edit chain, [:parses]) == (false, [Check.parses])
 }
 
+test "a sampled item's verdicts go in the window, by each test's place in the list" {
+  var chain = Chain<Check>.new([:has_price, :in_stock, :parses], parse_first, always_sampling)
+  _ = chain.passes(check => Verdict { passed: check is :in_stock, cost: 100 * (1 + Int(check)) })
+  expect sample_in(chain.window, 0)
+    == [sample.skipped, Verdict { passed: true, cost: 300 }, Verdict { passed: false, cost: 100 }]
+}
+
 data Unreachable {}
 
 test "a test's failure reaches the caller, and leaves no partial sample" {

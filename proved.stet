@@ -13,11 +13,24 @@ spec fn Item.passes(self, name: Int) -> Bool {
   @verdicts.get(name) is some(verdict) and verdict.passed
 }
 
+// Each test that ran said what the table does. Only the code that hands the closure on can show
+// this, so the proofs below unfold it.
+spec fn follows_table(item: Item) -> Bool {
+  (every runner.ask<Int>(_, name) returned verdict { verdict.passed == item.passes(name) })
+    and every runner.ask<Int>(_, name) failed _ { not item.passes(name) }
+}
+
 // The last claim's right side doesn't mention the order, the window or whether the item is sampled.
 // The others lead up to it.
 pub fn passes_if_every_test_does(edit chain: Chain<Int>, item: Item) -> Bool {
-  claim every runner.ask<Int>(_, name) returned verdict { verdict.passed == item.passes(name) }
-  claim every runner.ask<Int>(_, name) failed _ { not item.passes(name) }
+  claim follows_table(item) by {
+    unfold Chain.passes
+    unfold Chain.judge
+    unfold Chain.judge_sample
+    unfold runner.all_runnable
+    unfold runner.until_rejected
+  }
+
   claim every runner.ask<Int>(test) returned verdict {
     test < (old chain.tests).size and verdict.passed == item.passes((old chain.tests)[test])
   }
@@ -29,8 +42,14 @@ pub fn passes_if_every_test_does(edit chain: Chain<Int>, item: Item) -> Bool {
 
 // The same goes for timed tests, whatever the clock says.
 pub fn passes_timed_if_every_test_does(edit chain: Chain<Int>, item: Item) -> Bool {
-  claim every runner.ask<Int>(_, name) returned verdict { verdict.passed == item.passes(name) }
-  claim every runner.ask<Int>(_, name) failed _ { not item.passes(name) }
+  claim follows_table(item) by {
+    unfold Chain.passes_timed
+    unfold Chain.judge
+    unfold Chain.judge_sample
+    unfold runner.all_runnable
+    unfold runner.until_rejected
+  }
+
   claim every runner.ask<Int>(test) returned verdict {
     test < (old chain.tests).size and verdict.passed == item.passes((old chain.tests)[test])
   }
@@ -42,8 +61,13 @@ pub fn passes_timed_if_every_test_does(edit chain: Chain<Int>, item: Item) -> Bo
 
 // And for an item that the user chooses to sample.
 pub fn sample_passes_if_every_test_does(edit chain: Chain<Int>, item: Item) -> Bool {
-  claim every runner.ask<Int>(_, name) returned verdict { verdict.passed == item.passes(name) }
-  claim every runner.ask<Int>(_, name) failed _ { not item.passes(name) }
+  claim follows_table(item) by {
+    unfold Chain.sample
+    unfold Chain.judge
+    unfold Chain.judge_sample
+    unfold runner.all_runnable
+  }
+
   claim every runner.ask<Int>(test) returned verdict {
     test < (old chain.tests).size and verdict.passed == item.passes((old chain.tests)[test])
   }

@@ -1,7 +1,7 @@
 // Runs the user's tests on one item.
 
 import ./precedence { is_allowed }
-import ./sample { Sample, Verdict, skipped }
+import ./sample { Sample, Verdict, is_blocked, skipped }
 
 // Every test is run through here, so that claims can say when one may run. `_test` is its position
 // in the user's list, and is only there for them.
@@ -19,6 +19,24 @@ spec fn is_named<Name>(order: [Size], names: [Name], test: Size, name: Name) -> 
   any at, listed in order {
     listed == test and at < names.size and identical(name, names[at])
   }
+}
+
+// An item passes only if every test ran and passed it, and is rejected only if one rejected it.
+pub spec fn is_what_tests_said<Name>(passed: Bool, test_count: Size) -> Bool {
+  passed == (every ask<Name> returned verdict { verdict.passed })
+    and (not passed or every test in 0..test_count {
+      any ask<Name>(asked) returned _ { asked == test }
+    })
+}
+
+// The sample has what each test said. It only skips a test if a prerequisite didn't pass.
+pub spec fn is_record_of_item<Name>(sample: [Verdict], needs: [List<Size>]) -> Bool {
+  sample.size == needs.size
+    and (every ask<Name>(test) returned verdict { test < sample.size and sample[test] == verdict })
+    and every test in 0..needs.size {
+      (any ask<Name>(asked) returned verdict { asked == test and verdict == sample[test] })
+        or (sample[test] == skipped and is_blocked(test, sample, needs))
+    }
 }
 
 // Runs the tests in order until one rejects the item, and returns whether none did. `names` has
@@ -45,11 +63,7 @@ pub inline fn until_rejected<Name, E>(
     every ask<Name> returned verdict { verdict.passed }
   }
 
-  claim if succeeds and result {
-    every test in 0..needs.size {
-      any ask<Name>(asked) returned _ { asked == test }
-    }
-  }
+  claim if succeeds { is_what_tests_said<Name>(result, needs.size) }
 
   if names.is_empty() { return true }
 
@@ -92,29 +106,8 @@ pub inline fn all_runnable<Name, E>(
     every ask<Name>(earlier) returned _ { earlier != test }
   }
 
-  claim if succeeds {
-    result.1.bytes.size == needs.size and every ask<Name>(test) returned verdict {
-      test < needs.size and result.1.verdict(test) == verdict
-    }
-  }
-
-  claim if succeeds {
-    every test in 0..needs.size {
-      (any ask<Name>(asked) returned answer { asked == test and answer == result.1.verdict(test) })
-        or (result.1.verdict(test) == skipped
-          and any needed in needs[test] { not result.1.passed(needed) })
-    }
-  }
-
-  claim if succeeds {
-    result.0 == every ask<Name> returned verdict { verdict.passed }
-  }
-
-  claim if succeeds and result.0 {
-    every test in 0..needs.size {
-      any ask<Name>(asked) returned _ { asked == test }
-    }
-  }
+  claim if succeeds { is_record_of_item<Name>(result.1.verdicts(), needs) }
+  claim if succeeds { is_what_tests_said<Name>(result.0, needs.size) }
 
   var sample = Sample.new(needs.size), passed = true
   for at, test in order {

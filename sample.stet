@@ -9,6 +9,13 @@ pub data Verdict { passed: Bool, cost: Cost }
 // rejected the item before it gets to that test, so this never affects what an order costs.
 pub const skipped = Verdict { passed: false, cost: 0 }
 
+// One of the test's prerequisites didn't pass this item.
+pub spec fn is_blocked(test: Int, sample: [Verdict], needs: [List<Size>]) -> Bool {
+  require 0 <= test < needs.size
+
+  any needed in needs[test] { needed < sample.size and not sample[needed].passed }
+}
+
 // A verdict's byte has the low bits of its cost, plus this if the test didn't pass.
 pub const stop_flag = 128
 

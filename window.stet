@@ -18,8 +18,8 @@ type Row = [u8; block_size]
 
 // Each sample has a slot. Once the window is full, the slots are a ring that starts at `oldest`.
 pub type Window {
-  capacity: Int,
-  test_count: Size,
+  pub readonly capacity: Int,
+  pub readonly test_count: Size,
   pub readonly size: Size = 0,
   oldest: Size = 0,
   planes: List<List<Row>> = [[]],
@@ -75,17 +75,21 @@ spec fn byte_at(planes: [List<Row>], place: Int, row: Int, lane: Int) -> u8 {
 
 pub fn Window.new(capacity: Int, test_count: Size) -> Window {
   require capacity >= 1
+  claim result.capacity == capacity and result.test_count == test_count
+  claim result.samples().is_empty()
 
   Window { capacity, test_count }
+}
+
+// The last `count` of these samples, or all of them if there are fewer.
+pub spec fn latest(samples: [[Verdict]], count: Int) -> [[Verdict]] {
+  samples[max(0, samples.size - max(0, count))..]
 }
 
 // Forgets the oldest sample if the window is full.
 pub fn Window.add(edit self, sample: Sample) {
   require sample.bytes.size == @test_count
-
-  spec all = (old self).samples() + [sample.verdicts()]
-
-  claim @samples() == all[max(0, all.size - @capacity)..]
+  claim @samples() == latest((old self).samples() + [sample.verdicts()], @capacity)
   claim @capacity == old @capacity and @test_count == old @test_count
 
   slot = @take_slot()
