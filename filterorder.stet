@@ -86,6 +86,7 @@ pub type Chain<Name: Equal + Copy + Owned> {
   claim @current_names.size == @current.size
   claim every at, test in @current { @current_names[at] == @tests[test] }
   claim @tests.all_distinct(name => name)
+  claim greedy.are_ancestors(@ancestors, @needs)
   claim @window.capacity == @options.window_size and @window.test_count == @tests.size
   claim every pub method {
     @tests == old @tests and @needs == old @needs and @options == old @options
@@ -325,7 +326,7 @@ fn Chain.review(edit self) {
   limit = @window.replay(@current, edit accepted) * (100 - @options.min_saving_percent) / 100
   proposed = greedy.propose(@current, @needs, @ancestors, @window, accepted, limit) else return
   if is_worthwhile(@window.cost(@current), @window.cost(proposed), @options.min_saving_percent) {
-    @current = precedence.checked(proposed, @needs)
+    @current = proposed
     @current_names = @current.map(test => @tests[test])
     @switch_count += 1
   }

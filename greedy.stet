@@ -8,6 +8,7 @@
 // still waits for, and if that group is the best, one of those goes next.
 
 import bitset { BitSet }
+import ./precedence { is_allowed, moving_up_is_allowed }
 import ./window { Score, Selection, Window }
 
 // Compares `stopped / cost` exactly. Stopping nothing is worst, even if it's free.
@@ -16,21 +17,42 @@ fn beats(score: Score, other: Score) -> Bool {
   i128(score.stopped) * other.cost > i128(other.stopped) * score.cost
 }
 
+// Each test's set has its direct prerequisites and what their sets have, and nothing else.
+pub spec fn are_ancestors(sets: [BitSet], needs: [List<Size>]) -> Bool {
+  sets.size == needs.size and every test in 0..needs.size { has_ancestors(sets, test, needs[test]) }
+}
+
+spec fn has_ancestors(sets: [BitSet], test: Int, direct: [Size]) -> Bool {
+  require 0 <= test < sets.size
+
+  (every needed in direct { needed < sets.size and sets[test].has(needed) }) and every other: Size {
+    sets[test].has(other) == any needed in direct { needed == other or sets[needed].has(other) }
+  }
+}
+
 // Returns each test's prerequisites, with theirs too, and so on.
 pub fn all_prerequisites(order: [Size], needs: [List<Size>]) -> List<BitSet> {
-  claim result.size == needs.size
-  claim every test in order {
-    every needed in needs[test] { result[test].has(needed) }
-  }
+  proved require is_allowed(order, needs)
+  claim are_ancestors(result, needs)
 
   var sets = List.filled(needs.size, BitSet.new())
   for at, test in order {
     invariant every done in order[..at] {
-      done < needs.size and every needed in needs[done] { sets[done].has(needed) }
+      done < needs.size and has_ancestors(sets, done, needs[done])
     }
 
     var set = BitSet.of(needs[test])
-    for needed in needs[test] { set.add_all(sets[needed]) }
+    for count, needed in needs[test] {
+      invariant every other: Size {
+        set.has(other)
+          == (needs[test].has(other) or any done in needs[test][..count] { sets[done].has(other) })
+      }
+
+      set.add_all(sets[needed])
+    }
+
+    prove every done in order[..at] { done != test and not needs[done].has(test) }
+    prove not needs[test].has(test)
     sets[test] = set
   }
 
@@ -85,6 +107,7 @@ fn find_best(waiting: [Size], standings: [Standing], is_eligible: fn(Size) -> Bo
 // group, then to the best group inside that one, and so on until it reaches a test that's ready.
 fn find_next(waiting: [Size], ancestors: [BitSet], standings: [Standing]) -> Int {
   claim 0 <= result < waiting.size
+  claim every earlier in waiting[..result] { not ancestors[waiting[result]].has(earlier) }
 
   var best = find_best(waiting, standings, _ => true) else panic("a test is waiting")
   while not ancestors[waiting[best]].is_empty() {
@@ -108,6 +131,9 @@ pub simd fn propose(
   take accepted: Selection,
   limit: i128,
 ) -> List<Size>? {
+  proved require is_allowed(current, needs) and are_ancestors(ancestors, needs)
+  claim if result is some(proposed) { is_allowed(proposed, needs) }
+
   // Every order pays the same for the accepted samples. The rest is added as the tests are placed.
   var least_cost = window.replay(current, edit accepted)
   if least_cost > limit { return none }
@@ -119,10 +145,13 @@ pub simd fn propose(
 
   // Once no test stops a survivor, the rest all tie.
   while waiting.any(test => standings[test].own.stopped > 0) {
+    invariant is_allowed(order + waiting, needs)
     decreases waiting.size
 
     add_up_groups(waiting, needs, ancestors, placed, edit standings)
-    next = waiting.remove(find_next(waiting, ancestors, standings))
+    at = find_next(waiting, ancestors, standings)
+    proof moving_up_is_allowed(order, waiting, at, needs)
+    next = waiting.remove(at)
     least_cost += standings[next].own.cost - window.score(next, accepted).cost
     if least_cost > limit { return none }
 

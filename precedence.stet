@@ -19,6 +19,27 @@ pub spec fn is_allowed_so_far(order: [Size], needs: [List<Size>]) -> Bool {
   }
 }
 
+// A test may move ahead of any that it doesn't need.
+pub proof fn moving_up_is_allowed(placed: [Size], waiting: [Size], at: Int, needs: [List<Size>]) {
+  require is_allowed(placed + waiting, needs) and 0 <= at < waiting.size
+  require waiting[at] < needs.size
+    and every earlier in waiting[..at] { not needs[waiting[at]].has(earlier) }
+  claim is_allowed(placed + [waiting[at]] + waiting.without(at), needs)
+
+  before = placed + waiting
+  after = placed + [waiting[at]] + waiting.without(at)
+  (to, from) = (placed.size, placed.size + at)
+  prove every i in 0..after.size {
+    after[i] == before[if i == to { from } else if to < i <= from { i - 1 } else { i }]
+  }
+
+  prove every i in 0..after.size {
+    before[i] == after[if i == from { to } else if to <= i < from { i + 1 } else { i }]
+  }
+
+  prove is_permutation(after, before)
+}
+
 // The start of an order. It only takes a test that's ready, so whatever chooses the tests can't
 // break the rules.
 pub type Draft {
@@ -70,25 +91,6 @@ pub fn first_order(needs: [List<Size>]) -> List<Size> fails Cycle {
 
     at = waiting.find_where(test => draft.is_ready(test)) else fail find_cycle(draft, waiting[0])
     draft.place(waiting.remove(at))
-  }
-
-  draft.finish()
-}
-
-// Returns a copy of the order, and panics if it isn't allowed.
-pub fn checked(order: [Size], needs: [List<Size>]) -> List<Size> {
-  claim is_allowed(result, needs) and result == order
-
-  if order.size != needs.size { panic("an order has each test once") }
-  var draft = Draft.new(needs)
-  for at, test in order {
-    invariant draft.needs == needs and draft.order == order[..at]
-
-    if not draft.is_ready(test) {
-      panic("an order has each test once, after its prerequisites")
-    }
-
-    draft.place(test)
   }
 
   draft.finish()

@@ -27,7 +27,3 @@ test "each set of rules on three tests gives an order or a real cycle" {
   expect order.sorted() == tests
   for at, test in order { expect needs[test].all(needed => order[..at].has(needed)) }
 }
-
-test "an order that's allowed comes back from the check unchanged" {
-  expect checked([2, 0, 1], [[2], [], []]) == [2, 0, 1]
-}
