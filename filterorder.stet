@@ -8,6 +8,8 @@
 
 pub module
 
+part proofs/setup
+
 import bitset { BitSet }
 import ./greedy
 import ./precedence { is_allowed }
@@ -144,6 +146,38 @@ spec fn Chain.keeps_or_improves(self, earlier: Chain<Name>) -> Bool {
     or (after < before and 100 * after <= (100 - earlier.options.min_saving_percent) * before)
 }
 
+// No name is listed twice, each rule names two of the tests, and this order keeps all of the rules.
+spec fn is_valid_setup<Name: Equal + Copy + Owned>(
+  tests: [Name],
+  rules: [Prerequisite<Name>],
+  order: [Name],
+) -> Bool {
+  tests.all_distinct(name => name) and every rule in rules {
+    tests.has(rule.first)
+      and tests.has(rule.then)
+      and order.find(rule.first) is some(first)
+      and order.find(rule.then) is some(then)
+      and first < then
+  }
+}
+
+spec fn is_real_fault<Name: Equal + Copy + Owned>(
+  error: SetupError<Name>,
+  tests: [Name],
+  rules: [Prerequisite<Name>],
+) -> Bool {
+  match error {
+    :duplicate(name) => any at, listed in tests { listed == name and tests[..at].has(name) }
+    :unknown(name) => not tests.has(name)
+      and any rule in rules { rule.first == name or rule.then == name }
+    :cycle(names) => not names.is_empty()
+      and (every at in 1..names.size {
+        rules.has(Prerequisite { first: names[at - 1], then: names[at] })
+      })
+      and rules.has(Prerequisite { first: names[names.size - 1], then: names[0] })
+  }
+}
+
 // Starts with the tests in the order given, except that each waits for its prerequisites.
 pub fn Chain.new(
   tests: [Name],
@@ -155,9 +189,22 @@ pub fn Chain.new(
     result.window.samples().is_empty() and result.sample_count == 0
   }
 
+  // It has the user's prerequisites, and no others.
   claim if succeeds {
-    every rule in prerequisites { result.has_rule(rule) }
+    every rule: Prerequisite<Name> { result.has_rule(rule) == prerequisites.has(rule) }
   }
+
+  // A list is only refused for a fault that it really has, and never if some order would do.
+  claim if fails error { is_real_fault(error, tests, prerequisites) }
+  claim every order: List<Name> {
+    if is_valid_setup(tests, prerequisites, order) { succeeds }
+  } by {
+    if fails error {
+      a_fault_rules_out_every_order(error, tests, prerequisites, order)
+    }
+  }
+
+  claim never panics
 
   for at, name in tests {
     if tests[..at].has(name) { fail :duplicate(name) }
@@ -188,11 +235,19 @@ fn needs_by_position<Name: Equal + Copy + Owned>(
 ) -> List<List<Size>> fails SetupError<Name> {
   claim if succeeds { result.size == tests.size }
   claim if succeeds {
-    every rule in prerequisites { lists_rule(tests, result, rule) }
+    every rule: Prerequisite<Name> { lists_rule(tests, result, rule) == prerequisites.has(rule) }
   }
 
+  claim if succeeds { precedence.are_all_known(result) }
+  claim if fails error { is_real_fault(error, tests, prerequisites) }
+
   var needs = List.filled(tests.size, List<Size>())
-  for rule in prerequisites {
+  for at, rule in prerequisites {
+    invariant needs.size == tests.size and precedence.are_all_known(needs)
+    invariant every other: Prerequisite<Name> {
+      lists_rule(tests, needs, other) == prerequisites[..at].has(other)
+    }
+
     first = tests.find(rule.first) else fail :unknown(rule.first)
     then = tests.find(rule.then) else fail :unknown(rule.then)
     needs[then].push(first)

@@ -18,6 +18,22 @@ test "a list that no order could satisfy is refused" {
   expect Chain.new(Check.all, circular) fails :cycle([:has_price, :parses])
 }
 
+test "a list is accepted exactly when some order keeps its rules, and gains no rule" {
+  set = each(0..512)
+  pairs = Check.all.flat_map(first => Check.all.map(then => Prerequisite { first, then }))
+  rules = pairs.filter(rule => (set >> (3 * Int(rule.first) + Int(rule.then))) % 2 == 1)
+  can_be_kept = ["012", "021", "102", "120", "201", "210"].any(places => {
+    rules.all(rule => places[Int(rule.first)] < places[Int(rule.then)])
+  })
+
+  chain = Chain.new(Check.all, rules) catch error {
+    expect error is :cycle(_) and not can_be_kept
+    return
+  }
+
+  expect can_be_kept and chain.needs.sum(direct => direct.size) == rules.size
+}
+
 fn message(error: SetupError<Text>) -> Text { "{error}" }
 
 test message {

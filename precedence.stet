@@ -6,6 +6,19 @@
 // Each test in the cycle has to come before the next, and the last before the first.
 pub data Cycle { tests: List<Size> }
 
+pub spec fn is_cycle(tests: [Size], needs: [List<Size>]) -> Bool {
+  not tests.is_empty()
+    and (every test in tests { test < needs.size })
+    and (every at in 1..tests.size { needs[tests[at]].has(tests[at - 1]) })
+    and needs[tests[0]].has(tests[tests.size - 1])
+}
+
+pub spec fn are_all_known(needs: [List<Size>]) -> Bool {
+  every direct in needs {
+    every needed in direct { needed < needs.size }
+  }
+}
+
 // Every test is in the order once, after all of its prerequisites.
 pub spec fn is_allowed(order: [Size], needs: [List<Size>]) -> Bool {
   order.size == needs.size
@@ -47,11 +60,12 @@ pub type Draft {
   pub readonly order: List<Size>,
   is_placed: List<Bool>,
 }
-  claim is_allowed_so_far(@order, @needs)
+  claim are_all_known(@needs) and is_allowed_so_far(@order, @needs)
   claim @is_placed.size == @needs.size
   claim every test, is_placed in @is_placed { is_placed == @order.has(test) }
 
 pub fn Draft.new(needs: [List<Size>]) -> Draft {
+  proved require are_all_known(needs)
   claim result.needs == needs and result.order.is_empty()
 
   Draft { needs, order: [], is_placed: List.filled(needs.size, false) }
@@ -60,6 +74,10 @@ pub fn Draft.new(needs: [List<Size>]) -> Draft {
 fn Draft.has(self, test: Size) -> Bool { @is_placed[test] }
 
 fn Draft.is_ready(self, test: Size) -> Bool {
+  proved require test < @needs.size
+  claim result == (not @order.has(test) and every needed in @needs[test] { @order.has(needed) })
+  claim never panics
+
   not @has(test) and @needs[test].all(needed => @has(needed))
 }
 
@@ -82,11 +100,17 @@ pub fn Draft.finish(take self) -> List<Size> {
 
 // Keeps the user's order, except that a test waits for its prerequisites.
 pub fn first_order(needs: [List<Size>]) -> List<Size> fails Cycle {
+  proved require are_all_known(needs)
   claim if succeeds { is_allowed(result, needs) }
+  claim if fails cycle { is_cycle(cycle.tests, needs) }
+  claim never panics
 
   var draft = Draft.new(needs), waiting = List.filled_by(needs.size, test => Size(test))
   while not waiting.is_empty() {
     invariant draft.needs == needs and draft.order.size + waiting.size == needs.size
+    invariant waiting.all_distinct(test => test)
+    invariant every test in waiting { test < needs.size and not draft.order.has(test) }
+    invariant every test in 0..needs.size { draft.order.has(test) or waiting.has(test) }
     decreases waiting.size
 
     at = waiting.find_where(test => draft.is_ready(test)) else fail find_cycle(draft, waiting[0])
@@ -98,13 +122,28 @@ pub fn first_order(needs: [List<Size>]) -> List<Size> fails Cycle {
 
 // When no test is ready, each one waits for another, so following them has to lead to a repeat.
 fn find_cycle(stuck: Draft, start: Size) -> Cycle {
+  proved require start < stuck.needs.size and not stuck.order.has(start)
+  proved require every test, direct in stuck.needs {
+    stuck.order.has(test) or any needed in direct { not stuck.order.has(needed) }
+  }
+
+  claim is_cycle(result.tests, stuck.needs)
+  claim never panics
+
   var path: List<Size> = [start]
-  for _ in 0..stuck.needs.size {
+  for steps in 0..stuck.needs.size {
+    invariant path.size == steps + 1 and path.all_distinct(test => test)
+    invariant every test in path { test < stuck.needs.size and not stuck.order.has(test) }
+    invariant every at in 1..path.size { stuck.needs[path[at - 1]].has(path[at]) }
+
+    prove any needed in stuck.needs[path[steps]] { not stuck.is_placed[needed] }
+    prove every needed in stuck.needs[path[steps]] { needed < stuck.is_placed.size }
     needed = stuck.needs[path[path.size - 1]].first_where(test => not stuck.has(test))
       else panic("a test that isn't ready has a prerequisite that isn't placed")
     if path.find(needed) is some(at) { return Cycle { tests: path[at..].reversed() } }
     path.push(needed)
   }
 
+  proof pigeonhole_in_range(path, test => test, 0, stuck.needs.size)
   panic("a path can't be longer than the list of tests without a repeat")
 }
