@@ -1,6 +1,9 @@
 // This file is only here for its proofs. It has no "pub module" line, so users can't import it.
 import ./filterorder { Chain, Options, Prerequisite, Verdict }
+import ./precedence { is_allowed }
 import ./runner
+import ./sample { is_blocked }
+import ./window { cost_on_item, cost_on_samples }
 
 // A test without side effects always gives an item the same verdict, so a table stands for any set
 // of them. A test that isn't in the table fails.
@@ -106,4 +109,52 @@ pub fn order_after(
   }
 
   chain.order()
+}
+
+// A sample says what each test would say about the item, apart from the tests that couldn't run.
+// That's what `runner.is_record_of_item` leaves in the window.
+spec fn stands_for(sample: [Verdict], item: [Verdict], needs: [List<Size>]) -> Bool {
+  sample.size == needs.size and item.size == needs.size and every test in 0..needs.size {
+    sample[test] == item[test] or is_blocked(test, sample, needs)
+  }
+}
+
+// Whatever the skipped tests would have said, an allowed order costs the same on the real items.
+pub proof fn stand_ins_never_change_a_cost(
+  order: [Size],
+  needs: [List<Size>],
+  samples: [[Verdict]],
+  items: [[Verdict]],
+) {
+  require is_allowed(order, needs) and samples.size == items.size
+  require every at, sample in samples { stands_for(sample, items[at], needs) }
+  claim cost_on_samples(order, samples) == cost_on_samples(order, items)
+
+  prove every at, sample in samples {
+    cost_on_item(order, sample) == cost_on_item(order, items[at])
+  } by {
+    same_cost_from(0, order, needs, sample, items[at])
+  }
+
+  prove samples.map(sample => cost_on_item(order, sample))
+    == items.map(item => cost_on_item(order, item))
+}
+
+// An item only gets to a test if all before it passed, and those include its prerequisites.
+proof fn same_cost_from(
+  at: Int,
+  order: [Size],
+  needs: [List<Size>],
+  sample: [Verdict],
+  item: [Verdict],
+) {
+  require is_allowed(order, needs) and stands_for(sample, item, needs) and 0 <= at <= order.size
+  require every test in order[..at] { test < sample.size and sample[test].passed }
+  decreases order.size - at
+  claim cost_on_item(order[at..], sample) == cost_on_item(order[at..], item)
+
+  if at < order.size {
+    prove not is_blocked(order[at], sample, needs)
+    if sample[order[at]].passed { same_cost_from(at + 1, order, needs, sample, item) }
+  }
 }

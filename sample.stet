@@ -6,7 +6,8 @@ pub type Cost = Int where it >= 0
 pub data Verdict { passed: Bool, cost: Cost }
 
 // Stands for a test that couldn't run, because a prerequisite didn't pass. Every allowed order has
-// rejected the item before it gets to that test, so this never affects what an order costs.
+// rejected the item before it gets to that test, so this never affects what an order costs. See
+// stand_ins_never_change_a_cost in proved.stet.
 pub const skipped = Verdict { passed: false, cost: 0 }
 
 // One of the test's prerequisites didn't pass this item.
