@@ -73,7 +73,7 @@ pub inline fn until_rejected<Name, E>(
     invariant identical(name, names[at - 1])  // That's the test which this pass runs.
     invariant every ask<Name>(asked) returned _ { order[..at - 1].has(asked) }
     invariant every done in order[..at - 1] {
-      any ask<Name>(asked) returned _ { asked == done }
+      any ask<Name>(asked) returned verdict { asked == done and verdict.passed }
     }
 
     next = names[at]

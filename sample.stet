@@ -33,6 +33,9 @@ pub spec fn Sample.verdicts(self) -> [Verdict] {
 }
 
 pub fn Sample.verdict(self, test: Size) -> Verdict {
+  require test < @bytes.size
+  claim never panics
+
   high = if @high_costs.is_empty() { 0 } else { @high_costs[test] }
   Verdict { passed: @passed(test), cost: high * stop_flag + @bytes[test] % stop_flag }
 }
