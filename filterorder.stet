@@ -258,6 +258,7 @@ fn needs_by_position<Name: Equal + Copy + Owned>(
 
 // Returns the tests in the order that the next item will meet them.
 pub fn Chain.order(self) -> List<Name> {
+  claim result == @current_names
   claim result.size == @tests.size and result.all_distinct(name => name)
   claim every name in @tests { result.has(name) }
   claim every at, then in result {
