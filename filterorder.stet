@@ -243,7 +243,6 @@ fn needs_by_position<Name: Equal + Copy + Owned>(
 
   var needs = List.filled(tests.size, List<Size>())
   for at, rule in prerequisites {
-    invariant needs.size == tests.size and precedence.are_all_known(needs)
     invariant every other: Prerequisite<Name> {
       lists_rule(tests, needs, other) == prerequisites[..at].has(other)
     }

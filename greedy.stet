@@ -52,7 +52,6 @@ pub fn all_prerequisites(order: [Size], needs: [List<Size>]) -> List<BitSet> {
     }
 
     prove every done in order[..at] { done != test and not needs[done].has(test) }
-    prove not needs[test].has(test)
     sets[test] = set
   }
 
@@ -145,7 +144,7 @@ pub simd fn propose(
 
   // Once no test stops a survivor, the rest all tie.
   while waiting.any(test => standings[test].own.stopped > 0) {
-    invariant is_allowed(order + waiting, needs)
+    invariant is_allowed(order + waiting, needs)  // So it can stop after any test.
     decreases waiting.size
 
     add_up_groups(waiting, needs, ancestors, placed, edit standings)

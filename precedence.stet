@@ -38,19 +38,6 @@ pub proof fn moving_up_is_allowed(placed: [Size], waiting: [Size], at: Int, need
   require waiting[at] < needs.size
     and every earlier in waiting[..at] { not needs[waiting[at]].has(earlier) }
   claim is_allowed(placed + [waiting[at]] + waiting.without(at), needs)
-
-  before = placed + waiting
-  after = placed + [waiting[at]] + waiting.without(at)
-  (to, from) = (placed.size, placed.size + at)
-  prove every i in 0..after.size {
-    after[i] == before[if i == to { from } else if to < i <= from { i - 1 } else { i }]
-  }
-
-  prove every i in 0..after.size {
-    before[i] == after[if i == from { to } else if to <= i < from { i + 1 } else { i }]
-  }
-
-  prove is_permutation(after, before)
 }
 
 // The start of an order. It only takes a test that's ready, so whatever chooses the tests can't
@@ -136,8 +123,6 @@ fn find_cycle(stuck: Draft, start: Size) -> Cycle {
     invariant every test in path { test < stuck.needs.size and not stuck.order.has(test) }
     invariant every at in 1..path.size { stuck.needs[path[at - 1]].has(path[at]) }
 
-    prove any needed in stuck.needs[path[steps]] { not stuck.is_placed[needed] }
-    prove every needed in stuck.needs[path[steps]] { needed < stuck.is_placed.size }
     needed = stuck.needs[path[path.size - 1]].first_where(test => not stuck.has(test))
       else panic("a test that isn't ready has a prerequisite that isn't placed")
     if path.find(needed) is some(at) { return Cycle { tests: path[at..].reversed() } }

@@ -135,9 +135,6 @@ pub proof fn stand_ins_never_change_a_cost(
   } by {
     same_cost_from(0, order, needs, sample, items[at])
   }
-
-  prove samples.map(sample => cost_on_item(order, sample))
-    == items.map(item => cost_on_item(order, item))
 }
 
 // An item only gets to a test if all before it passed, and those include its prerequisites.
@@ -154,7 +151,6 @@ proof fn same_cost_from(
   claim cost_on_item(order[at..], sample) == cost_on_item(order[at..], item)
 
   if at < order.size {
-    prove not is_blocked(order[at], sample, needs)
     if sample[order[at]].passed { same_cost_from(at + 1, order, needs, sample, item) }
   }
 }

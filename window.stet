@@ -96,24 +96,8 @@ pub fn Window.add(edit self, sample: Sample) {
   first = slot / block_size * @test_count
   lane = slot % block_size
   write_bytes(edit @planes[0][first..first + sample.bytes.size], lane, sample.bytes)
-  spec written = @planes
-  prove every row in 0..written[0].size {
-    every k in 0..block_size {
-      written[0][row][k]
-        == if k == lane and first <= row < first + @test_count {
-          sample.bytes[row - first]
-        } else {
-          byte_at(old @planes, 0, row, k)
-        }
-    }
-  }
-
   if @planes.size > 1 or not sample.high_costs.is_empty() {
     @add_high_costs(first, lane, sample.high_costs)
-  }
-
-  prove every place in 1..max_planes {
-    has_digits(@planes, old @planes, place, first, lane, sample.high_costs, @test_count)
   }
 
   proof holds_new_sample(old self, self, sample, slot)
@@ -148,13 +132,10 @@ fn Window.add_high_costs(edit self, first: Size, lane: Size, high_costs: [HighCo
 
   prove every place in @planes.size..max_planes {
     every high in high_costs { high >> (digit_bits * (place - 1)) == 0 }
-  } by {
-    cases place
   }
 
   spec grown = @planes
   for place in 1..@planes.size {
-    invariant @planes.size == grown.size and @planes[0] == grown[0]
     invariant every later in place..@planes.size { @planes[later] == grown[later] }
     invariant every done in 1..place {
       has_digits(@planes, grown, done, first, lane, high_costs, @test_count)
@@ -360,14 +341,7 @@ pub simd fn Window.replay(self, order: [Size], edit selection: Selection) -> i12
   }
 
   var total: i128 = 0
-  for at, edit part in selection.parts {
-    invariant selection.parts[at..] == parts[at..]
-    invariant if parts.all(part => is_mask(part.lanes)) {
-      total == parts[..at].sum(done => @cost_on_part(order, done))
-    }
-
-    total += @replay_part(order, edit part)
-  }
+  for edit part in selection.parts { total += @replay_part(order, edit part) }
 
   selection.parts.retain(part => has_any(part.lanes))
   selection.spots.clear()
@@ -381,7 +355,6 @@ inline fn Window.replay_part(self, order: [Size], edit part: Part) -> i128 {
   start = part.lanes
   var total: i128 = 0
   for place, plane in @planes {
-    invariant part.first_row == old part.first_row
     invariant if is_mask(start) { total == @low_cost_on_part(order, old part, place) }
 
     rows = plane[part.first_row..][..@test_count]

@@ -73,18 +73,6 @@ spec fn is_written(before: Window, after: Window, sample: Sample, first: Int, la
   }
 }
 
-proof fn same_bytes_same_verdict(a: [List<Row>], b: [List<Row>], row: Int, lane: Int) {
-  require every place in 0..max_planes {
-    byte_at(a, place, row, lane) == byte_at(b, place, row, lane)
-  }
-
-  claim verdict_at(a, row, lane) == verdict_at(b, row, lane)
-
-  prove every count in 0..=max_planes {
-    low_digits(a, count, row, lane) == low_digits(b, count, row, lane)
-  }
-}
-
 proof fn verdict_reads_back(planes: [List<Row>], row: Int, lane: Int, sample: Sample, test: Size) {
   require test < sample.bytes.size and byte_at(planes, 0, row, lane) == sample.bytes[test]
   require every place in 1..max_planes {
@@ -92,8 +80,6 @@ proof fn verdict_reads_back(planes: [List<Row>], row: Int, lane: Int, sample: Sa
   }
 
   claim verdict_at(planes, row, lane) == sample.verdict(test)
-
-  unfold low_digits(planes, max_planes, row, lane) 10
 }
 
 proof fn slot_after_write(before: Window, after: Window, sample: Sample, slot: Int, other: Int) {
@@ -115,13 +101,9 @@ proof fn slot_after_write(before: Window, after: Window, sample: Sample, slot: I
       verdict_reads_back(after.planes, first + test, lane, sample, test)
     }
   } else {
+    // Any other slot has a different lane, or rows that are all in a different block.
     written = slot / block_size * count
     prove lane != slot % block_size or first + count <= written or written + count <= first
-    prove every test in 0..count {
-      verdict_at(after.planes, first + test, lane) == verdict_at(before.planes, first + test, lane)
-    } by {
-      same_bytes_same_verdict(after.planes, before.planes, first + test, lane)
-    }
   }
 }
 
@@ -140,7 +122,4 @@ proof fn holds_new_sample(before: Window, after: Window, sample: Sample, slot: I
   } by {
     slot_after_write(before, after, sample, slot, other)
   }
-
-  unfold before.samples()
-  unfold after.samples()
 }

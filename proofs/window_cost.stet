@@ -82,9 +82,6 @@ proof fn one_more_test(
   }
 
   prove bytes.sum() == range_list(0, block_size).sum(k => Int(bytes[k]))
-
-  unfold digits_paid(order, flags, rows, before)
-  unfold digits_paid(order[1..], flags, rows, after)
 }
 
 spec fn Window.rows_of(self, place: Int, first_row: Int) -> [Row] {
@@ -194,9 +191,6 @@ proof fn all_planes(window: Window, order: [Size], part: Part) {
   } by {
     all_digits(window, order, part.first_row, k)
   }
-
-  unfold window.low_cost_on_part(order, part, window.planes.size)
-  unfold window.cost_on_part(order, part)
 }
 
 proof fn part_covers_its_block(window: Window, order: [Size], selection: Selection, block: Int) {
@@ -232,6 +226,4 @@ proof fn all_parts_cover_the_samples(window: Window, order: [Size], selection: S
   } by {
     if count > 0 { part_covers_its_block(window, order, selection, count - 1) }
   }
-
-  unfold window.samples()
 }
