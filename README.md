@@ -70,13 +70,27 @@ The window takes a byte for each test and sample while every cost is under 128, 
 A review stops as soon as its order can't save enough. One that runs to the end grows with the square of the number of tests, or with the cube if many of them have several prerequisites. With 1,000 tests, 500 of them in a line, a review takes about 2 ms.
 
 ## What's proved
-- Every order has each test exactly once, after its prerequisites. That's proved of the first order, and checked at each switch, which would panic sooner than adopt a bad one.
+- `Chain.new` accepts every list that has no repeated name, no unknown name and no cycle, and never panics. If it refuses a list, the fault that it names is really there. The chain has your prerequisites and no others.
+- Every order has each test exactly once, after its prerequisites. That covers the first order and each proposed one.
 - A test only runs on an item after its prerequisites have passed it, and never twice, even while sampling. An item that isn't sampled stops at its first rejection.
-- An item passes only if every test ran and passed it, and is rejected only if a test rejected it.
-- If the tests have no side effects, `passes_timed` and `sample` pass an item exactly when all of the tests do, whatever the order and whether or not it's sampled. For `passes`, that sentence is only tested.
-- The order only changes to one whose total cost on the window is lower, by at least `min_saving_percent`. Adding up those totals is only tested.
-- A sample has the verdict and cost of each test that ran, and only skips a test if a prerequisite didn't pass. A call that fails records nothing.
+- An item passes only if every test ran and passed it, and is rejected only if a test rejected it. A call only fails if a test did.
+- If the tests have no side effects, `passes`, `passes_timed` and `sample` pass an item exactly when all of the tests do, whatever the order and whether or not it's sampled.
+- A sampled item's verdicts and costs become the window's newest sample, and the window holds exactly the latest `window_size` samples. A sample only skips a test if a prerequisite didn't pass. An item that isn't sampled, or a call that fails, leaves the window and the order alone.
+- The order only changes to one that costs less on that window, by at least `min_saving_percent`. An order's cost is what each sample would pay, up to and including its first rejection.
+- Whatever a skipped test would have said, an order that keeps the prerequisites costs the same on the samples as on the real items.
 
-The proofs are checked with numbers as names and any table of verdicts as the tests, and they cover calls that don't panic.
+### Where the proofs stop
+- They're checked with numbers as names, and any table of verdicts as the tests. Other kinds of name are only tested.
+- Apart from `Chain.new`, they cover the calls that don't panic. That a stream never makes the chain panic is only tested.
+- They count a test as run when it goes through `runner.ask`. That the package calls your function in no other way is only tested.
+- A chain that never changed its order would satisfy them all, and so would one whose `passes` never sampled.
 
-These are only tested, against a model, a plain version of the whole chain and examples: which order is proposed, that it keeps the prerequisites, that a worthwhile one is adopted at the next review, that the window holds exactly the latest samples, which items are sampled and how often, the timing of tests, and which lists `Chain.new` accepts and refuses. A negative cost or an option out of range panics where it's written, and `Cost.of`, `Count.of` and `Percent.of` check a number from outside.
+### What's only tested
+These are tested against a model, a plain version of the whole chain and examples:
+- what the first order is, which order is proposed, and that a worthwhile one is adopted at the next review
+- that an item meets its tests in the sequence that `order()` shows, and `switch_count`
+- which items are sampled and how often
+- that the cost which `passes_timed` records is the time that the test took
+
+### What's checked at run time
+A negative cost or an option out of range panics where it's written, and `Cost.of`, `Count.of` and `Percent.of` check a number from outside. An index or a sum that isn't proved to fit is checked, and would panic sooner than give a wrong answer.
