@@ -21,7 +21,26 @@ fn run(test_count: Size, item_count: Int, is_linked: Bool, options: Options = Op
   )
 }
 
+// Each test needs the one before it and rejects one item, so the further that a group reaches along
+// the line, the better it scores. The last item brings on a review, which runs to the end.
+fn review_line(test_count: Size) {
+  tests = List.filled_by(test_count, test => Int(test))
+  rules = tests[1..].map(then => Prerequisite { first: then - 1, then })
+  options = Options { window_size: test_count, review_every: test_count, min_saving_percent: 0 }
+  var chain = Chain.new(tests, rules, options)
+  start = Clock.monotonic()
+  for item in tests {
+    _ = chain.sample(test => Verdict { passed: test != item, cost: 1 })
+  }
+
+  // Unoptimized, this takes under a second, or about a minute if it grows with the cube.
+  took = Clock.monotonic() - start
+  if took > 10s { panic("reviewing a line of {test_count} tests took {took}") }
+  Console.print("{test_count} tests in a line, one review: {took}")
+}
+
 fn main() {
+  review_line(2000)
   run(10, 10_000_000, false)
   run(100, 1_000_000, true)
   run(1000, 20_000, false)
