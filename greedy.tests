@@ -123,3 +123,50 @@ test "a proposal is the plain one, and is only given up if that costs more than 
   expect proposal(tests, needs, samples, limit: cost) == expected
   expect proposal(tests, needs, samples, limit: cost - 1) is none
 }
+
+type TreeSize = Size where 2 <= it <= 40
+type JoinCount = Size where it <= 3
+
+// Each test needs one of the few before it, and up to `join_count` of them need a second.
+fn compare_on_tree(seed: Int, test_count: TreeSize, join_count: JoinCount) {
+  // Placing a test takes two passes over those that wait, and at most one more for each join.
+  tested claim beats.calls.size <= (2 + join_count) * test_count * test_count / 2
+
+  var rng = random.new(seed)
+  tests = List.filled_by(test_count, test => Size(test))
+  reach = rng.between(1, 3)
+  var needs = List.filled(test_count, List<Size>())
+  for test in 1..test_count {
+    needs[test].push(rng.between(max(0, test - reach), test - 1))
+  }
+
+  for _ in 0..join_count {
+    test = rng.between(1, test_count - 1)
+    needs[test].push(rng.below(test))
+  }
+
+  // Costs that fall along the order make the longer groups score better, so there's more to narrow.
+  is_falling = rng.chance(0.7)
+  costs = tests.map(test => if is_falling { test_count - test } else { rng.below(5) })
+  samples = List.filled_by(2 * test_count, _ => {
+    rejecter = rng.below(test_count)
+    var sample = List<Verdict>()
+    for test in tests {
+      is_runnable = needs[test].all(needed => sample[needed].passed)
+      verdict = Verdict { passed: test != rejecter, cost: costs[test] }
+      sample.push(if is_runnable { verdict } else { skipped })
+    }
+
+    sample
+  })
+
+  expect proposal(tests, needs, samples) == plain_propose(tests, needs, samples)
+}
+
+test "lines and trees of prerequisites get the plain proposal, in few passes" (
+  seed: Int,
+  test_count: TreeSize,
+  join_count: JoinCount,
+) {
+  compare_on_tree(seed, test_count, join_count)
+}
