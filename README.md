@@ -67,7 +67,7 @@ bench/main.stet runs two streams whose tests take about 3 ns each. On one core o
 
 The window takes a byte for each test and sample while every cost is under 128, and another byte for each further 7 bits of the largest cost so far. So 200 tests take 50 KB. Reviews slow down in step with those bytes, so don't report costs in a finer unit than you need. Choosing the items to sample is quickest if `sample_one_in` is a power of two.
 
-A review stops as soon as its order can't save enough. One that runs to the end grows with the square of the number of tests, or with the cube if many of them have several prerequisites. With 1,000 tests, 500 of them in a line, a review takes about 2 ms.
+A review stops as soon as its order can't save enough. One that runs to the end grows with the square of the number of tests, or with the cube if many of them have several prerequisites. With 1,000 tests, 500 of them in a line, a review takes about 2 to 7 ms.
 
 ## What's proved
 - `Chain.new` accepts every list that has no repeated name, no unknown name and no cycle, and never panics. If it refuses a list, the fault that it names is really there. The chain has your prerequisites and no others.

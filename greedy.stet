@@ -91,11 +91,20 @@ fn add_up_groups(
 }
 
 // Returns the position of the best group that's eligible, or of the first of those that tie.
-fn find_best(waiting: [Size], standings: [Standing], is_eligible: fn(Size) -> Bool) -> Int? {
-  var best: Int? = none, leader = Score {}
+//
+// If that group contains the one that it overtook, that's the best inside it, so this returns that
+// one instead, and so on. A line of prerequisites is thus narrowed in one pass, not one for each.
+fn find_best(
+  waiting: [Size],
+  ancestors: [BitSet],
+  standings: [Standing],
+  is_eligible: fn(Size) -> Bool,
+) -> Int? {
+  var best: Int? = none, leader: Size = 0, to_beat = Score {}
   for at, test in waiting {
-    if is_eligible(test) and (best is none or beats(standings[test].group(), leader)) {
-      (best, leader) = (at, standings[test].group())
+    if is_eligible(test) and (best is none or beats(standings[test].group(), to_beat)) {
+      if best is none or not ancestors[test].has(leader) { best = at }
+      (leader, to_beat) = (test, standings[test].group())
     }
   }
 
@@ -108,12 +117,12 @@ fn find_next(waiting: [Size], ancestors: [BitSet], standings: [Standing]) -> Int
   claim 0 <= result < waiting.size
   claim every earlier in waiting[..result] { not ancestors[waiting[result]].has(earlier) }
 
-  var best = find_best(waiting, standings, _ => true) else panic("a test is waiting")
+  var best = find_best(waiting, ancestors, standings, _ => true) else panic("a test is waiting")
   while not ancestors[waiting[best]].is_empty() {
     decreases best
 
     group = ancestors[waiting[best]]
-    best = find_best(waiting[..best], standings, test => group.has(test)) else break
+    best = find_best(waiting[..best], ancestors, standings, test => group.has(test)) else break
   }
 
   best
