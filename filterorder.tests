@@ -34,6 +34,11 @@ test "a list is accepted exactly when some order keeps its rules, and gains no r
   expect can_be_kept and chain.needs.sum(direct => direct.size) == rules.size
 }
 
+// Otherwise the test would count as having several, and those make reviews slow.
+test "a prerequisite that's declared twice is kept once" {
+  expect Chain.new(Check.all, parse_first + parse_first).needs == [[], [0], []]
+}
+
 fn message(error: SetupError<Text>) -> Text { "{error}" }
 
 test message {
