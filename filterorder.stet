@@ -249,7 +249,7 @@ fn needs_by_position<Name: Equal + Copy + Owned>(
 
     first = tests.find(rule.first) else fail :unknown(rule.first)
     then = tests.find(rule.then) else fail :unknown(rule.then)
-    needs[then].push(first)
+    needs[then].push_unique(first)
   }
 
   needs
