@@ -68,18 +68,21 @@ fn random_item(edit rng: random.Rng, habits: [Habit]) -> Item {
   })
 }
 
-test "every rule holds on a stream that keeps changing" (seed: Int) {
-  var rng = random.new(seed), tests = List.filled_by(rng.between(1, 7), test => Int(test))
-  rng.shuffle(edit tests)
-  rules = random_rules(edit rng, tests.size)
-  options = Options {
+fn random_options(edit rng: random.Rng, seed: Int) -> Options {
+  Options {
     sample_one_in: rng.between(1, 3),
     window_size: rng.between(1, 12),
     review_every: rng.between(1, 5),
     min_saving_percent: rng.below(3) * 10,
     seed,
   }
+}
 
+test "every rule holds on a stream that keeps changing" (seed: Int) {
+  var rng = random.new(seed), tests = List.filled_by(rng.between(1, 7), test => Int(test))
+  rng.shuffle(edit tests)
+  rules = random_rules(edit rng, tests.size)
+  options = random_options(edit rng, seed)
   var chain = Chain.new(tests, rules, options), window = List<Item>()
   var habits = List<Habit>(), switches = 0
   for at in 0..100 {
@@ -111,6 +114,70 @@ test "every rule holds on a stream that keeps changing" (seed: Int) {
   }
 
   expect chain.switch_count == switches
+}
+
+data Broken {}
+
+// A simulated sleep is rounded up to a millisecond, so the tests move this clock themselves.
+port Stopwatch {
+  now() -> MonotonicTime
+  advance(time: Duration)
+}
+
+type FakeStopwatch { time: MonotonicTime = MonotonicTime.distant_past() }
+
+FakeStopwatch is Stopwatch {
+  fn now(self) -> MonotonicTime { @time }
+  fn advance(edit self, time: Duration) { @time += time }
+}
+
+with Stopwatch = FakeStopwatch {}
+
+// The chains differ in their kind of name too, which no proof covers.
+test "timed tests run just as they would if they reported their times as costs" (seed: Int) {
+  var rng = random.new(seed), tests = List.filled_by(rng.between(1, 7), test => Int(test))
+  rng.shuffle(edit tests)
+  rules = random_rules(edit rng, tests.size)
+  options = random_options(edit rng, seed)
+  var costed = Chain.new(tests, rules, options)
+  var timed = Chain<Text>.new(
+    tests.map(test => "{test}"),
+    rules.map(rule => Prerequisite<Text> { first: "{rule.first}", then: "{rule.then}" }),
+    options,
+  ) catch error {
+    panic("{error}")
+  }
+
+  habits = random_habits(edit rng, tests.size)
+  for _ in 0..40 {
+    item = random_item(edit rng, habits)
+    breaks = rng.below(10 * tests.size)
+    var costed_ran = List<Int>(), timed_ran = List<Int>()
+    costed_passed: Bool? = costed.passes(test => {
+      costed_ran.push(test)
+      if test == breaks { fail Broken {} }
+      item[test]
+    }) catch _ {
+      none
+    }
+
+    timed_passed: Bool? = timed.passes_timed(
+      () => Stopwatch.now(),
+      name => {
+        test = name.to_int() else panic("each name is a number")
+        timed_ran.push(test)
+        if test == breaks { fail Broken {} }
+        Stopwatch.advance(item[test].cost * 1us)
+        item[test].passed
+      },
+    ) catch _ {
+      none
+    }
+
+    expect timed_passed == costed_passed and timed_ran == costed_ran
+    expect timed.order() == costed.order().map(test => "{test}")
+    expect timed.sample_count == costed.sample_count and timed.switch_count == costed.switch_count
+  }
 }
 
 fn all_orders(tests: [Int]) -> List<List<Int>> {
