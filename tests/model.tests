@@ -68,6 +68,32 @@ fn random_item(edit rng: random.Rng, habits: [Habit]) -> Item {
   })
 }
 
+test "the first order always takes the earliest listed test that isn't waiting" (seed: Int) {
+  var rng = random.new(seed), tests = List.filled_by(rng.below(12), test => Int(test))
+  rng.shuffle(edit tests)
+  rules = random_rules(edit rng, tests.size)
+  order = Chain.new(tests, rules).order()
+  expect order.size == tests.size
+  for at, test in order {
+    done = order[..at]
+    ready = tests.filter(other => {
+      not done.has(other) and rules.all(rule => rule.then != other or done.has(rule.first))
+    })
+
+    expect ready.first() == test
+  }
+}
+
+test "the defaults are those in the README" {
+  expect Options {} == Options {
+    sample_one_in: 64,
+    window_size: 256,
+    review_every: 32,
+    min_saving_percent: 5,
+    seed: 0,
+  }
+}
+
 fn random_options(edit rng: random.Rng, seed: Int) -> Options {
   Options {
     sample_one_in: rng.between(1, 3),
