@@ -279,6 +279,9 @@ pub inline fn Chain.passes<Name: Equal + Copy + Owned, E>(
 ) -> Bool fails E {
   claim asks_by_name(old @tests) and fails == ask<Name> failed _
   claim if succeeds { is_what_tests_said<Name>(result, @tests.size) }
+  claim never uses ask except [Chain.judge]
+  claim Chain.judge.calls.size <= 1
+  claim before Chain<Name>.judge(_, sampling) { sampling == Schedule.advance returned true }
 
   is_sampled = @schedule.advance()
   @judge(is_sampled, run)
@@ -293,6 +296,9 @@ pub inline fn Chain.passes_timed<Name: Equal + Copy + Owned, E>(
 ) -> Bool fails E {
   claim asks_by_name(old @tests) and fails == ask<Name> failed _
   claim if succeeds { is_what_tests_said<Name>(result, @tests.size) }
+  claim never uses ask except [Chain.judge]
+  claim Chain.judge.calls.size <= 1
+  claim before Chain<Name>.judge(_, sampling) { sampling == Schedule.advance returned true }
 
   is_sampled = @schedule.advance()
   @judge(is_sampled, name => {
@@ -312,11 +318,14 @@ pub fn Chain.sample<Name: Equal + Copy + Owned, E>(
   claim asks_by_name(old @tests) and fails == ask<Name> failed _
   claim if succeeds { is_what_tests_said<Name>(result, @tests.size) }
   claim if succeeds { @has_recorded_item(old self) }
+  claim never uses ask except [Chain.judge]
+  claim Chain.judge.calls.size <= 1
 
   @judge(true, run)
 }
 
-// Every item comes through here.
+// Every item comes through here. Each caller claims to call this once, and to run tests in no other
+// way, so that the rules below hold for the whole of the user's call.
 internal inline fn Chain.judge<Name: Equal + Copy + Owned, E>(
   edit self,
   is_sampled: Bool,
