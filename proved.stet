@@ -23,10 +23,17 @@ spec fn follows_table(item: Item) -> Bool {
     and every runner.ask<Int>(_, name) failed _ { not item.passes(name) }
 }
 
+// And it cost what the table says, so that's what a sample records.
+spec fn costs_follow_table(item: Item) -> Bool {
+  every runner.ask<Int>(_, name) returned verdict {
+    item.verdicts.get(name) is some(listed) and verdict.cost == listed.cost
+  }
+}
+
 // The last claim's right side doesn't mention the order, the window or whether the item is sampled.
 // The others lead up to it.
 pub fn passes_if_every_test_does(edit chain: Chain<Int>, item: Item) -> Bool {
-  claim follows_table(item) by {
+  claim follows_table(item) and costs_follow_table(item) by {
     unfold Chain.passes
     unfold Chain.judge
     unfold Chain.judge_sample
@@ -64,7 +71,7 @@ pub fn passes_timed_if_every_test_does(edit chain: Chain<Int>, item: Item) -> Bo
 
 // And for an item that the user chooses to sample.
 pub fn sample_passes_if_every_test_does(edit chain: Chain<Int>, item: Item) -> Bool {
-  claim follows_table(item) by {
+  claim follows_table(item) and costs_follow_table(item) by {
     unfold Chain.sample
     unfold Chain.judge
     unfold Chain.judge_sample
