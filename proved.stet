@@ -30,10 +30,13 @@ spec fn costs_follow_table(item: Item) -> Bool {
   }
 }
 
+// The user's function runs once for each `ask`, so the claims on those count all of its runs.
+spec fn runs_only_when_asked() -> Bool { Item.verdict.calls.size == runner.ask.calls.size }
+
 // The last claim's right side doesn't mention the order, the window or whether the item is sampled.
 // The others lead up to it.
 pub fn passes_if_every_test_does(edit chain: Chain<Int>, item: Item) -> Bool {
-  claim follows_table(item) and costs_follow_table(item) by {
+  claim follows_table(item) and costs_follow_table(item) and runs_only_when_asked() by {
     unfold Chain.passes
     unfold Chain.judge
     unfold Chain.judge_sample
@@ -50,9 +53,9 @@ pub fn passes_if_every_test_does(edit chain: Chain<Int>, item: Item) -> Bool {
   chain.passes(name => item.verdict(name))
 }
 
-// The same goes for timed tests, whatever the clock says.
+// The same goes for timed tests, however long they take.
 pub fn passes_timed_if_every_test_does(edit chain: Chain<Int>, item: Item) -> Bool {
-  claim follows_table(item) by {
+  claim follows_table(item) and runs_only_when_asked() by {
     unfold Chain.passes_timed
     unfold Chain.judge
     unfold Chain.judge_sample
@@ -71,7 +74,7 @@ pub fn passes_timed_if_every_test_does(edit chain: Chain<Int>, item: Item) -> Bo
 
 // And for an item that the user chooses to sample.
 pub fn sample_passes_if_every_test_does(edit chain: Chain<Int>, item: Item) -> Bool {
-  claim follows_table(item) and costs_follow_table(item) by {
+  claim follows_table(item) and costs_follow_table(item) and runs_only_when_asked() by {
     unfold Chain.sample
     unfold Chain.judge
     unfold Chain.judge_sample
