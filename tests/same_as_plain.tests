@@ -123,3 +123,19 @@ test "the default options" {
   var rng = random.new(5)
   compare_stream(edit rng, 12, 20_000, Options {})
 }
+
+// No proof says that a stream never panics, and a caller may pass the largest of each option.
+test "options at the ends of their ranges" {
+  set_time_limit(120s)
+  largest = Int.max_value()
+  options = Options {
+    sample_one_in: each(1, 1 << 62, largest),
+    window_size: each(1, largest),
+    review_every: each(1, largest),
+    min_saving_percent: each(0, 100),
+    seed: each(Int.min_value(), largest),
+  }
+
+  var rng = random.new(options.seed)
+  compare_stream(edit rng, each(0, 1, 5), 80, options)
+}
