@@ -40,9 +40,9 @@ demo/main.stet screens a day of comments whose abuse keeps changing, at under a 
 ## Calls
 | Call | What it does |
 |-|-|
-| `Chain.new(tests, prerequisites, options)` | Starts a chain. A test's name can be a variant's case, a Text or a number. It fails on a duplicate name, an unknown name or a cycle. |
+| `Chain.new(tests, prerequisites, options)` | Starts a chain. A test's name can be a variant's case, a Text or a whole number. It fails on a duplicate name, an unknown name or a cycle. |
 | `passes(run)` | Says whether an item passes. `run` applies the named test, and returns its verdict and its cost, a whole number of 0 or more in any unit. |
-| `passes_timed(() => Clock.monotonic(), run)` | The same, but `run` returns a Bool and the cost is the time taken. Only sampled items read the clock. It counts microseconds, so for quicker tests give `passes` an estimate. |
+| `passes_timed(() => Clock.monotonic(), run)` | The same, but `run` returns a Bool and the cost is the time taken. Only sampled items read the clock. It counts microseconds, so for quicker tests give `passes` an estimate. It panics if your clock goes backward. |
 | `sample(run)` | Like `passes`, but always samples. Use it to train a chain on known items, or if you run most items yourself in `order()`. |
 | `order()` | Returns the current order. |
 | `tests`, `sample_count`, `switch_count` | Your list, how many items were sampled, and how many times the order changed. |
@@ -57,10 +57,10 @@ demo/main.stet screens a day of comments whose abuse keeps changing, at under a 
 
 With these, the first review comes after about 2,000 items, and the window spans about 16,000. For a few slow items, lower `sample_one_in` and `review_every`.
 
-**Declare every prerequisite.** A test may be moved ahead of any other, and a sampled item goes on after a rejection. So if one test relies on another having passed, say so. If `run` fails, the call fails, so a test that can fail may do so on an item that another order would simply have rejected.
+**Declare every prerequisite.** A test may be moved ahead of any other, and a sampled item goes on after a rejection. So if one test relies on another having passed, say so. If `run` fails, the call fails, so a test that can fail may do so on a sampled item that has already been rejected, or on one that another order would simply have rejected.
 
 ## How it chooses
-A sampled item meets every test whose prerequisites pass. At a review, the first test is the one that rejects the most of the window for its cost. The second is chosen the same way from the samples that survive the first, and so on. A test is scored together with the prerequisites that it still waits for, so a parser that rejects nothing moves up if what it unlocks is worth it. This is greedy, and needn't find the best order.
+A sampled item meets every test whose prerequisites pass. At a review, the first test is the one that rejects the most of the window for its cost. The second is chosen the same way from the samples that survive the first, and so on. A test is scored together with the prerequisites that it still waits for, so a parser that rejects nothing moves up if one of the tests that it unlocks is worth it. Tests that share a parser aren't scored together, so it stays back if they're only worth it between them. This is greedy, and needn't find the best order.
 
 ## Speed and memory
 bench/main.stet runs two streams whose tests take about 3 ns each. On one core of a recent Xeon, 100 million records through 12 tests take about 2.6 s, and 10 million through 200 about 1 s. Most of that is the tests themselves, and the branches on their verdicts. Samples and reviews are about an eighth of the first, and a quarter of the second.
@@ -72,7 +72,7 @@ A review stops as soon as its order can't save enough. One that runs to the end 
 ## What's proved
 - `Chain.new` accepts every list that has no repeated name, no unknown name and no cycle, and never panics. If it refuses a list, the fault that it names is really there. The chain has your prerequisites and no others.
 - Every order has each test exactly once, after its prerequisites. That covers the first order and each proposed one.
-- A test only runs on an item after its prerequisites have passed it, and never twice, even while sampling. An item that isn't sampled stops at its first rejection.
+- A test only runs on an item after its prerequisites have passed it, and never twice, even while sampling. In `passes` and `passes_timed`, an item that isn't drawn for sampling stops at its first rejection.
 - An item passes only if every test ran and passed it, and is rejected only if a test rejected it. A call only fails if a test did.
 - If the tests have no side effects, `passes`, `passes_timed` and `sample` pass an item exactly when all of the tests do, whatever the order and whether or not it's sampled.
 - A sampled item's verdicts and costs become the window's newest sample, and the window holds exactly the latest `window_size` samples. A sample only skips a test if a prerequisite didn't pass. An item that isn't sampled, or a call that fails, leaves the window and the order alone.
@@ -80,10 +80,9 @@ A review stops as soon as its order can't save enough. One that runs to the end 
 - Whatever a skipped test would have said, an order that keeps the prerequisites costs the same on the samples as on the real items.
 
 ### Where the proofs stop
-- They're checked with numbers as names, and any table of verdicts as the tests. Other kinds of name are only tested.
+- They're checked with Ints as names, and any table of verdicts as the tests. Other kinds of name are only tested.
 - Apart from `Chain.new`, they cover the calls that don't panic. That a stream never makes the chain panic is only tested.
-- They count a test as run when it goes through `runner.ask`. That the package calls your function in no other way is only tested.
-- A chain that never changed its order would satisfy them all, and so would one whose `passes` never sampled.
+- A chain that never changed its order would satisfy them all, and so would one that drew no items for sampling, or all of them.
 
 ### What's only tested
 These are tested against a model, a plain version of the whole chain and examples:
@@ -91,6 +90,7 @@ These are tested against a model, a plain version of the whole chain and example
 - that an item meets its tests in the sequence that `order()` shows, and `switch_count`
 - which items are sampled and how often
 - that the cost which `passes_timed` records is the time that the test took
+- how the time of a review grows
 
 ### What's checked at run time
 A negative cost or an option out of range panics where it's written, and `Cost.of`, `Count.of` and `Percent.of` check a number from outside. An index or a sum that isn't proved to fit is checked, and would panic sooner than give a wrong answer.
