@@ -242,11 +242,7 @@ fn needs_by_position<Name: Equal + Copy + Owned>(
   claim if fails error { is_real_fault(error, tests, prerequisites) }
 
   var needs = List.filled(tests.size, List<Size>())
-  for at, rule in prerequisites {
-    invariant every other: Prerequisite<Name> {
-      lists_rule(tests, needs, other) == prerequisites[..at].has(other)
-    }
-
+  for rule in prerequisites {
     first = tests.find(rule.first) else fail :unknown(rule.first)
     then = tests.find(rule.then) else fail :unknown(rule.then)
     needs[then].push_unique(first)

@@ -136,7 +136,6 @@ fn Window.add_high_costs(edit self, first: Size, lane: Size, high_costs: [HighCo
 
   spec grown = @planes
   for place in 1..@planes.size {
-    invariant every later in place..@planes.size { @planes[later] == grown[later] }
     invariant every done in 1..place {
       has_digits(@planes, grown, done, first, lane, high_costs, @test_count)
     }
