@@ -64,14 +64,41 @@ type Standing { own: Score = Score {}, group_cost: i128 = 0 }
 
 fn Standing.group(self) -> Score { Score { stopped: @own.stopped, cost: @group_cost } }
 
+// How the tests do on the samples that survive those placed so far.
+type Tally {
+  standings: List<Standing>,
+  survivors: Selection,
+  placed: BitSet = BitSet.new(),
+  stopped: Selection = Selection.new(),  // This is only kept so that its memory is reused.
+}
+
+inline fn Tally.new(window: Window) -> Tally {
+  survivors = window.select_all()
+  var standings = List.filled(window.test_count, Standing {})
+  for test, edit standing in standings { standing.own = window.score(test, survivors) }
+  Tally { standings, survivors }
+}
+
+fn Tally.place(edit self, test: Size) {
+  @placed.add(test)
+  @standings[test] = Standing {}
+}
+
+// Takes the samples that `stopper` didn't pass out of the survivors and the waiting tests' scores.
+inline fn Tally.drop_stopped(edit self, window: Window, stopper: Size, waiting: [Size]) {
+  window.split(stopper, edit @survivors, edit @stopped)
+  if @stopped.is_empty() { return }
+  edit standings = @standings[..]
+  for test in waiting {
+    lost = window.score(test, @stopped)
+    standings[test].own.stopped -= lost.stopped
+    standings[test].own.cost -= lost.cost
+  }
+}
+
 // A test's prerequisites are all ahead of it in `waiting`, so their group costs are known in time.
-fn add_up_groups(
-  waiting: [Size],
-  needs: [List<Size>],
-  ancestors: [BitSet],
-  placed: BitSet,
-  edit standings: [Standing],
-) {
+fn Tally.add_up_groups(edit self, waiting: [Size], needs: [List<Size>], ancestors: [BitSet]) {
+  edit standings = @standings[..]
   var others = BitSet.new()
   for test in waiting {
     var cost = standings[test].own.cost
@@ -81,7 +108,7 @@ fn add_up_groups(
       else => {
         others.clear()
         others.add_all(ancestors[test])
-        others.remove_all(placed)
+        others.remove_all(@placed)
         others.each_in(0, standings.size, other => { cost += standings[other].own.cost })
       }
     }
@@ -146,33 +173,23 @@ pub simd fn propose(
   var least_cost = window.replay(current, edit accepted)
   if least_cost > limit { return none }
 
-  var survivors = window.select_all(), stopped = Selection.new()
-  var standings = List.filled(current.size, Standing {})
-  var order = List<Size>(), waiting = copy current, placed = BitSet.new()
-  for test in waiting { standings[test].own = window.score(test, survivors) }
+  var order = List<Size>(), waiting = copy current, tally = Tally.new(window)
 
   // Once no test stops a survivor, the rest all tie.
-  while waiting.any(test => standings[test].own.stopped > 0) {
+  while waiting.any(test => tally.standings[test].own.stopped > 0) {
     invariant is_allowed(order + waiting, needs)  // So it can stop after any test.
     decreases waiting.size
 
-    add_up_groups(waiting, needs, ancestors, placed, edit standings)
-    at = find_next(waiting, ancestors, standings)
+    tally.add_up_groups(waiting, needs, ancestors)
+    at = find_next(waiting, ancestors, tally.standings)
     proof moving_up_is_allowed(order, waiting, at, needs)
     next = waiting.remove(at)
-    least_cost += standings[next].own.cost - window.score(next, accepted).cost
+    least_cost += tally.standings[next].own.cost - window.score(next, accepted).cost
     if least_cost > limit { return none }
 
     order.push(next)
-    placed.add(next)
-    standings[next] = Standing {}
-    window.split(next, edit survivors, edit stopped)
-    if stopped.is_empty() { continue }
-    for test in waiting {
-      lost = window.score(test, stopped)
-      standings[test].own.stopped -= lost.stopped
-      standings[test].own.cost -= lost.cost
-    }
+    tally.place(next)
+    tally.drop_stopped(window, next, waiting)
   }
 
   order + waiting
