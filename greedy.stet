@@ -6,9 +6,13 @@
 // A prerequisite such as a parser may reject nothing itself, and would come last on its own merits,
 // holding back the tests that need it. So a test is scored together with the prerequisites that it
 // still waits for, and if that group is the best, one of those goes next.
+//
+// Several tests may only repay a prerequisite between them. So the group of a test that's shared
+// goes on to take in the tests that need it, for as long as that raises its score.
 
 import bitset { BitSet }
 import ./precedence { is_allowed, moving_up_is_allowed }
+import ./sharing { Shared }
 import ./window { Score, Selection, Window }
 
 // Compares `stopped / cost` exactly. Stopping nothing is worst, even if it's free.
@@ -117,6 +121,64 @@ fn Tally.add_up_groups(edit self, waiting: [Size], needs: [List<Size>], ancestor
   }
 }
 
+// Returns a shared test's score. Its group starts with the prerequisites that it waits for, and the
+// best of the tests that need it keep joining, each with its own, while that raises the score.
+//
+// The members are placed in a copy of the tally, so no test or sample can count twice.
+simd fn grow_group(
+  shared: Shared,
+  waiting: [Size],
+  needs: [List<Size>],
+  ancestors: [BitSet],
+  window: Window,
+  tally: Tally,
+) -> Score {
+  var trial = copy tally, outside = waiting.filter(test => shared.relatives.has(test))
+  var joiner = shared.test, score = tally.standings[joiner].group()
+  loop {
+    decreases outside.size
+
+    for test in outside {
+      if test == joiner or ancestors[joiner].has(test) { trial.place(test) }
+    }
+
+    outside.retain(test => not trial.placed.has(test))
+
+    // A test is skipped on the samples that its prerequisites stop, so this drops theirs too.
+    trial.drop_stopped(window, joiner, outside)
+    trial.add_up_groups(outside, needs, ancestors)
+
+    var gain = Score {}
+    for test in outside {
+      if ancestors[test].has(shared.test) and beats(trial.standings[test].group(), gain) {
+        (joiner, gain) = (test, trial.standings[test].group())
+      }
+    }
+
+    joined = Score { stopped: score.stopped + gain.stopped, cost: score.cost + gain.cost }
+    if not beats(joined, score) { return score }
+    score = joined
+  }
+}
+
+// Returns every test's score, by its position in the user's list.
+fn score_with_shared(
+  shared_tests: [Shared],
+  waiting: [Size],
+  needs: [List<Size>],
+  ancestors: [BitSet],
+  window: Window,
+  tally: Tally,
+) -> List<Score> {
+  var scores = tally.standings.map(standing => standing.group())
+  for shared in shared_tests {
+    if tally.placed.has(shared.test) { continue }
+    scores[shared.test] = grow_group(shared, waiting, needs, ancestors, window, tally)
+  }
+
+  scores
+}
+
 // Returns the position of the best group that's eligible, or of the first of those that tie.
 //
 // If that group contains the one that it overtook, that's the best inside it, so this returns that
@@ -124,14 +186,14 @@ fn Tally.add_up_groups(edit self, waiting: [Size], needs: [List<Size>], ancestor
 fn find_best(
   waiting: [Size],
   ancestors: [BitSet],
-  standings: [Standing],
+  score_of: fn(Size) -> Score,
   is_eligible: fn(Size) -> Bool,
 ) -> Int? {
   var best: Int? = none, leader: Size = 0, to_beat = Score {}
   for at, test in waiting {
-    if is_eligible(test) and (best is none or beats(standings[test].group(), to_beat)) {
+    if is_eligible(test) and (best is none or beats(score_of(test), to_beat)) {
       if best is none or not ancestors[test].has(leader) { best = at }
-      (leader, to_beat) = (test, standings[test].group())
+      (leader, to_beat) = (test, score_of(test))
     }
   }
 
@@ -140,16 +202,16 @@ fn find_best(
 
 // Returns the position in `waiting` of the test to place next. It narrows the choice to the best
 // group, then to the best group inside that one, and so on until it reaches a test that's ready.
-fn find_next(waiting: [Size], ancestors: [BitSet], standings: [Standing]) -> Int {
+fn find_next(waiting: [Size], ancestors: [BitSet], score_of: fn(Size) -> Score) -> Int {
   claim 0 <= result < waiting.size
   claim every earlier in waiting[..result] { not ancestors[waiting[result]].has(earlier) }
 
-  var best = find_best(waiting, ancestors, standings, _ => true) else panic("a test is waiting")
+  var best = find_best(waiting, ancestors, score_of, _ => true) else panic("a test is waiting")
   while not ancestors[waiting[best]].is_empty() {
     decreases best
 
     group = ancestors[waiting[best]]
-    best = find_best(waiting[..best], ancestors, standings, test => group.has(test)) else break
+    best = find_best(waiting[..best], ancestors, score_of, test => group.has(test)) else break
   }
 
   best
@@ -162,6 +224,7 @@ pub simd fn propose(
   current: [Size],
   needs: [List<Size>],
   ancestors: [BitSet],
+  shared_tests: [Shared],
   window: Window,
   take accepted: Selection,
   limit: i128,
@@ -181,7 +244,13 @@ pub simd fn propose(
     decreases waiting.size
 
     tally.add_up_groups(waiting, needs, ancestors)
-    at = find_next(waiting, ancestors, tally.standings)
+    at = if shared_tests.all(shared => tally.placed.has(shared.test)) {
+      find_next(waiting, ancestors, test => tally.standings[test].group())
+    } else {
+      scores = score_with_shared(shared_tests, waiting, needs, ancestors, window, tally)
+      find_next(waiting, ancestors, test => scores[test])
+    }
+
     proof moving_up_is_allowed(order, waiting, at, needs)
     next = waiting.remove(at)
     least_cost += tally.standings[next].own.cost - window.score(next, accepted).cost

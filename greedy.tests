@@ -1,6 +1,7 @@
 import random
 import ./plain { plain_cost, plain_propose }
 import ./sample { Verdict, sample_of, skipped }
+import ./sharing { find_shared }
 
 fn window_of(samples: [List<Verdict>], test_count: Size) -> Window {
   var window = Window.new(max(1, samples.size), test_count)
@@ -17,7 +18,8 @@ fn proposal(
   window = window_of(samples, needs.size)
   var accepted = window.select_all()
   _ = window.replay(current, edit accepted)
-  propose(current, needs, all_prerequisites(current, needs), window, accepted, limit)
+  ancestors = all_prerequisites(current, needs)
+  propose(current, needs, ancestors, find_shared(needs, ancestors), window, accepted, limit)
 }
 
 // Each row is a sample with a letter for each test: x if it rejected the item, . if it passed it,
@@ -127,11 +129,10 @@ test "a proposal is the plain one, and is only given up if that costs more than 
 type TreeSize = Size where 2 <= it <= 40
 type JoinCount = Size where it <= 3
 
-// Each test needs one of the few before it, and up to `join_count` of them need a second.
-fn compare_on_tree(seed: Int, test_count: TreeSize, join_count: JoinCount) {
-  // Placing a test takes two passes over those that wait, and at most one more for each join.
-  tested claim beats.calls.size <= (2 + join_count) * test_count * test_count / 2
+type Tree { tests: List<Size>, needs: List<List<Size>>, samples: List<List<Verdict>> }
 
+// Each test needs one of the few before it, and up to `join_count` of them need a second.
+fn draw_tree(seed: Int, test_count: TreeSize, join_count: JoinCount) -> Tree {
   var rng = random.new(seed)
   tests = List.filled_by(test_count, test => Size(test))
   reach = rng.between(1, 3)
@@ -160,7 +161,18 @@ fn compare_on_tree(seed: Int, test_count: TreeSize, join_count: JoinCount) {
     sample
   })
 
-  expect proposal(tests, needs, samples) == plain_propose(tests, needs, samples)
+  Tree { tests, needs, samples }
+}
+
+// No group grows here, so all of the comparisons are those that choose among the scores.
+fn choose_on_tree(seed: Int, test_count: TreeSize, join_count: JoinCount) {
+  // Placing a test takes two passes over those that wait, and at most one more for each join.
+  tested claim beats.calls.size <= (2 + join_count) * test_count * test_count / 2
+
+  Tree { tests, needs, samples } = draw_tree(seed, test_count, join_count)
+  window = window_of(samples, test_count)
+  ancestors = all_prerequisites(tests, needs)
+  expect propose(tests, needs, ancestors, [], window, Selection.new(), i128.max_value()) is not none
 }
 
 test "lines and trees of prerequisites get the plain proposal, in few passes" (
@@ -168,5 +180,7 @@ test "lines and trees of prerequisites get the plain proposal, in few passes" (
   test_count: TreeSize,
   join_count: JoinCount,
 ) {
-  compare_on_tree(seed, test_count, join_count)
+  Tree { tests, needs, samples } = draw_tree(seed, test_count, join_count)
+  expect proposal(tests, needs, samples) == plain_propose(tests, needs, samples)
+  choose_on_tree(seed, test_count, join_count)
 }

@@ -91,6 +91,43 @@ fn find_best(scores: [Score], is_eligible: fn(Int) -> Bool) -> Int? {
   best
 }
 
+// What these tests reject between them, and what they all cost, on these samples.
+fn score_of(tests: [Size], samples: [List<Verdict>]) -> Score {
+  var score = Score {}
+  for sample in samples {
+    score.stopped += Int(tests.any(test => not sample[test].passed))
+    for test in tests { score.cost += sample[test].cost }
+  }
+
+  score
+}
+
+// A shared test's score, by the four steps in NOTES.md. `alive` survived the placed tests.
+fn grown_score(
+  shared: Size,
+  waiting: [Size],
+  waits_for: [BitSet],
+  alive: [List<Verdict>],
+) -> Score {
+  var group = [shared] + waits_for[shared].list(), score = score_of(group, alive)
+  loop {
+    left = alive.filter(sample => group.all(test => sample[test].passed))
+    candidates = waiting
+      .filter(test => not group.has(test) and waits_for[test].has(shared))
+      .map(test => ([test] + waits_for[test].list()).filter(other => not group.has(other)))
+    scores = candidates.map(tests => score_of(tests, left))
+    best = find_best(scores, _ => true) else return score
+    joined = Score {
+      stopped: score.stopped + scores[best].stopped,
+      cost: score.cost + scores[best].cost,
+    }
+
+    if not joined.beats(score) { return score }
+    group.extend(candidates[best])
+    score = joined
+  }
+}
+
 pub fn plain_propose(current: [Size], needs: [List<Size>], samples: [List<Verdict>]) -> List<Size> {
   var waits_for = List.filled(needs.size, BitSet.new())
   for test in current {
@@ -104,7 +141,11 @@ pub fn plain_propose(current: [Size], needs: [List<Size>], samples: [List<Verdic
 
   var order = List<Size>(), waiting = copy current
   while not waiting.is_empty() {
+    alive = samples.filter(sample => order.all(test => sample[test].passed))
     groups = waiting.map(test => {
+      is_shared = needs.count(direct => direct.has(test)) >= 2
+      if is_shared { return grown_score(test, waiting, waits_for, alive) }
+
       var group = scores[test]
       for other in waits_for[test].iter() { group.cost += scores[other].cost }
       group
