@@ -16,7 +16,7 @@ import ./precedence { is_allowed }
 import ./runner { ask, is_what_tests_said }
 import ./sample { Sample }
 import ./schedule { Schedule }
-import ./sharing { Shared, find_shared }
+import ./sharing { find_relatives }
 import ./window { Window, cost_on_samples, latest }
 
 // A test's cost on one item, in any unit that all of the tests share. It can't be negative.
@@ -72,8 +72,8 @@ SetupError<Name: Shown + Copy> is Shown {
 pub type Chain<Name: Equal + Copy + Owned> {
   pub readonly tests: List<Name>,  // These stay as the user listed them.
   needs: List<List<Size>>,
-  ancestors: List<BitSet>,  // Each test's prerequisites, with theirs too.
-  shared_tests: List<Shared>,
+  ancestors: List<BitSet>,   // Each test's prerequisites, with theirs too.
+  relatives: List<BitSet?>,  // For each test that's shared, those that could be in its group.
   current: List<Size>,
   current_names: List<Name>,  // Looking each one up as an item runs would take 8% longer.
   options: Options,
@@ -222,7 +222,7 @@ pub fn Chain.new(
   Chain {
     tests: copy tests,
     needs,
-    shared_tests: find_shared(needs, ancestors),
+    relatives: find_relatives(needs, ancestors),
     ancestors,
     current_names: current.map(test => tests[test]),
     current,
@@ -387,8 +387,8 @@ fn Chain.review(edit self) {
   // Most proposals wouldn't save enough, and the limit ends those after their first few tests.
   var accepted = @window.select_all()
   limit = @window.replay(@current, edit accepted) * (100 - @options.min_saving_percent) / 100
-  proposed = greedy.propose(@current, @needs, @ancestors, @shared_tests, @window, accepted, limit)
-    else return
+  proposed =
+    greedy.propose(@current, @needs, @ancestors, @relatives, @window, accepted, limit) else return
   if is_worthwhile(@window.cost(@current), @window.cost(proposed), @options.min_saving_percent) {
     @current = proposed
     @current_names = @current.map(test => @tests[test])

@@ -165,7 +165,7 @@ test "a greedy order that would cost more isn't adopted" {
     chain.current,
     chain.needs,
     chain.ancestors,
-    chain.shared_tests,
+    chain.relatives,
     chain.window,
     Selection.new(),
     no_limit,

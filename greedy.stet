@@ -12,7 +12,6 @@
 
 import bitset { BitSet }
 import ./precedence { is_allowed, moving_up_is_allowed }
-import ./sharing { Shared }
 import ./window { Score, Selection, Window }
 
 // Compares `stopped / cost` exactly. Stopping nothing is worst, even if it's free.
@@ -101,7 +100,12 @@ inline fn Tally.drop_stopped(edit self, window: Window, stopper: Size, waiting: 
 }
 
 // A test's prerequisites are all ahead of it in `waiting`, so their group costs are known in time.
-fn Tally.add_up_groups(edit self, waiting: [Size], needs: [List<Size>], ancestors: [BitSet]) {
+inline fn Tally.add_up_groups(
+  edit self,
+  waiting: [Size],
+  needs: [List<Size>],
+  ancestors: [BitSet],
+) {
   edit standings = @standings[..]
   var others = BitSet.new()
   for test in waiting {
@@ -121,23 +125,44 @@ fn Tally.add_up_groups(edit self, waiting: [Size], needs: [List<Size>], ancestor
   }
 }
 
+// The most survivors that this shared test's group could stop. Each test that needs it counts the
+// samples that it stops too, so those are only added once.
+inline fn Tally.most_stopped(self, shared: Size, relatives: BitSet, ancestors: [BitSet]) -> Int {
+  own = @standings[shared].own.stopped
+  var most = own
+  relatives.each_in(0, @standings.size, test => {
+    if ancestors[test].has(shared) { most += @standings[test].own.stopped - own }
+  })
+
+  min(most, @survivors.count())
+}
+
+// A group's cost never falls as it grows, so at best it stops `most` for what it costs now.
+fn could_beat(score: Score, most: Int, other: Score) -> Bool {
+  beats(Score { stopped: most, cost: score.cost }, other)
+}
+
 // Returns a shared test's score. Its group starts with the prerequisites that it waits for, and the
 // best of the tests that need it keep joining, each with its own, while that raises the score.
 //
-// The members are placed in a copy of the tally, so no test or sample can count twice.
-simd fn grow_group(
-  shared: Shared,
+// Once it's sure not to beat `to_beat`, it gives up and returns the score so far.
+simd fn Tally.grow_group(
+  self,
+  shared: Size,
+  relatives: BitSet,
+  to_beat: Score,
   waiting: [Size],
   needs: [List<Size>],
   ancestors: [BitSet],
   window: Window,
-  tally: Tally,
 ) -> Score {
-  var trial = copy tally, outside = waiting.filter(test => shared.relatives.has(test))
-  var joiner = shared.test, score = tally.standings[joiner].group()
-  loop {
-    decreases outside.size
+  var score = @standings[shared].group()
+  most = @most_stopped(shared, relatives, ancestors)
+  if not could_beat(score, most, to_beat) { return score }
 
+  // The members are placed in a copy of the tally, so no test or sample can count twice.
+  var trial = copy self, outside = waiting.filter(test => relatives.has(test)), joiner = shared
+  loop {
     for test in outside {
       if test == joiner or ancestors[joiner].has(test) { trial.place(test) }
     }
@@ -150,50 +175,38 @@ simd fn grow_group(
 
     var gain = Score {}
     for test in outside {
-      if ancestors[test].has(shared.test) and beats(trial.standings[test].group(), gain) {
-        (joiner, gain) = (test, trial.standings[test].group())
+      candidate = trial.standings[test].group()
+      if beats(candidate, gain) and ancestors[test].has(shared) {
+        (joiner, gain) = (test, candidate)
       }
     }
 
     joined = Score { stopped: score.stopped + gain.stopped, cost: score.cost + gain.cost }
     if not beats(joined, score) { return score }
     score = joined
+    if not could_beat(score, most, to_beat) { return score }
   }
-}
-
-// Returns every test's score, by its position in the user's list.
-fn score_with_shared(
-  shared_tests: [Shared],
-  waiting: [Size],
-  needs: [List<Size>],
-  ancestors: [BitSet],
-  window: Window,
-  tally: Tally,
-) -> List<Score> {
-  var scores = tally.standings.map(standing => standing.group())
-  for shared in shared_tests {
-    if tally.placed.has(shared.test) { continue }
-    scores[shared.test] = grow_group(shared, waiting, needs, ancestors, window, tally)
-  }
-
-  scores
 }
 
 // Returns the position of the best group that's eligible, or of the first of those that tie.
 //
 // If that group contains the one that it overtook, that's the best inside it, so this returns that
 // one instead, and so on. A line of prerequisites is thus narrowed in one pass, not one for each.
+//
+// `score_of` is given a test and the score to beat. It only has to be exact for a test that does.
 fn find_best(
   waiting: [Size],
   ancestors: [BitSet],
-  score_of: fn(Size) -> Score,
+  score_of: fn(Size, Score) -> Score,
   is_eligible: fn(Size) -> Bool,
 ) -> Int? {
   var best: Int? = none, leader: Size = 0, to_beat = Score {}
   for at, test in waiting {
-    if is_eligible(test) and (best is none or beats(score_of(test), to_beat)) {
+    if not is_eligible(test) { continue }
+    score = score_of(test, to_beat)
+    if best is none or beats(score, to_beat) {
       if best is none or not ancestors[test].has(leader) { best = at }
-      (leader, to_beat) = (test, score_of(test))
+      (leader, to_beat) = (test, score)
     }
   }
 
@@ -202,7 +215,7 @@ fn find_best(
 
 // Returns the position in `waiting` of the test to place next. It narrows the choice to the best
 // group, then to the best group inside that one, and so on until it reaches a test that's ready.
-fn find_next(waiting: [Size], ancestors: [BitSet], score_of: fn(Size) -> Score) -> Int {
+fn find_next(waiting: [Size], ancestors: [BitSet], score_of: fn(Size, Score) -> Score) -> Int {
   claim 0 <= result < waiting.size
   claim every earlier in waiting[..result] { not ancestors[waiting[result]].has(earlier) }
 
@@ -224,7 +237,7 @@ pub simd fn propose(
   current: [Size],
   needs: [List<Size>],
   ancestors: [BitSet],
-  shared_tests: [Shared],
+  relatives: [BitSet?],
   window: Window,
   take accepted: Selection,
   limit: i128,
@@ -237,6 +250,7 @@ pub simd fn propose(
   if least_cost > limit { return none }
 
   var order = List<Size>(), waiting = copy current, tally = Tally.new(window)
+  has_shared = relatives.any(set => set is not none)
 
   // Once no test stops a survivor, the rest all tie.
   while waiting.any(test => tally.standings[test].own.stopped > 0) {
@@ -244,11 +258,15 @@ pub simd fn propose(
     decreases waiting.size
 
     tally.add_up_groups(waiting, needs, ancestors)
-    at = if shared_tests.all(shared => tally.placed.has(shared.test)) {
-      find_next(waiting, ancestors, test => tally.standings[test].group())
+
+    // A chain with no shared test gets its own copy of the search, which never looks for one.
+    at = if has_shared {
+      find_next(waiting, ancestors, (test, to_beat) => {
+        set = relatives[test] else return tally.standings[test].group()
+        tally.grow_group(test, set, to_beat, waiting, needs, ancestors, window)
+      })
     } else {
-      scores = score_with_shared(shared_tests, waiting, needs, ancestors, window, tally)
-      find_next(waiting, ancestors, test => scores[test])
+      find_next(waiting, ancestors, (test, _) => tally.standings[test].group())
     }
 
     proof moving_up_is_allowed(order, waiting, at, needs)

@@ -1,7 +1,7 @@
 import random
 import ./plain { plain_cost, plain_propose }
 import ./sample { Verdict, sample_of, skipped }
-import ./sharing { find_shared }
+import ./sharing { find_relatives }
 
 fn window_of(samples: [List<Verdict>], test_count: Size) -> Window {
   var window = Window.new(max(1, samples.size), test_count)
@@ -19,7 +19,7 @@ fn proposal(
   var accepted = window.select_all()
   _ = window.replay(current, edit accepted)
   ancestors = all_prerequisites(current, needs)
-  propose(current, needs, ancestors, find_shared(needs, ancestors), window, accepted, limit)
+  propose(current, needs, ancestors, find_relatives(needs, ancestors), window, accepted, limit)
 }
 
 // Each row is a sample with a letter for each test: x if it rejected the item, . if it passed it,
@@ -172,7 +172,9 @@ fn choose_on_tree(seed: Int, test_count: TreeSize, join_count: JoinCount) {
   Tree { tests, needs, samples } = draw_tree(seed, test_count, join_count)
   window = window_of(samples, test_count)
   ancestors = all_prerequisites(tests, needs)
-  expect propose(tests, needs, ancestors, [], window, Selection.new(), i128.max_value()) is not none
+  unshared: List<BitSet?> = List.filled(test_count, none)
+  expect propose(tests, needs, ancestors, unshared, window, Selection.new(), i128.max_value())
+    is not none
 }
 
 test "lines and trees of prerequisites get the plain proposal, in few passes" (
@@ -184,3 +186,24 @@ test "lines and trees of prerequisites get the plain proposal, in few passes" (
   expect proposal(tests, needs, samples) == plain_propose(tests, needs, samples)
   choose_on_tree(seed, test_count, join_count)
 }
+
+// Every test rejects one sample. The first half are free to go, and the rest need a parser that
+// they could never repay.
+fn propose_with_dear_parser(test_count: TreeSize) {
+  // Growing the parser's group before each of the free tests would take the cube.
+  tested claim beats.calls.size <= 2 * test_count * test_count
+
+  tests = List.filled_by(test_count, test => Size(test))
+  parser = tests[test_count / 2]
+  needs = tests.map(test => if test > parser { [parser] } else { List<Size>() })
+  samples = tests.map(rejecter => tests.map(test => {
+    Verdict {
+      passed: test != rejecter or test == parser,
+      cost: if test == parser { 99 } else { 1 },
+    }
+  }))
+
+  expect proposal(tests, needs, samples) == tests
+}
+
+test "a group that can't beat an earlier test isn't grown" { propose_with_dear_parser(40) }

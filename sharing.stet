@@ -2,19 +2,9 @@
 
 import bitset { BitSet }
 
-pub data Shared {
-  test: Size,
-
-  // Every test that could be in its group: those that need it, directly or through others, and all
-  // of their prerequisites.
-  relatives: BitSet,
-}
-
-// Returns the shared tests by their position in the user's list. `ancestors` has each test's
+// Returns each shared test's relatives, and none for the other tests. `ancestors` has each test's
 // prerequisites, with theirs too.
-pub fn find_shared(needs: [List<Size>], ancestors: [BitSet]) -> List<Shared> {
-  proved require ancestors.size == needs.size
-
+pub fn find_relatives(needs: [List<Size>], ancestors: [BitSet]) -> List<BitSet?> {
   var needed = BitSet.new(), needed_again = BitSet.new()
   for direct in needs {
     for test in direct {
@@ -24,9 +14,13 @@ pub fn find_shared(needs: [List<Size>], ancestors: [BitSet]) -> List<Shared> {
     for test in direct { needed.add(test) }
   }
 
-  needed_again.list().map(test => Shared { test, relatives: relatives_of(test, ancestors) })
+  List.filled_by(needs.size, test => {
+    if needed_again.has(test) { relatives_of(test, ancestors) } else { none }
+  })
 }
 
+// Every test that could be in the shared test's group: those that need it, directly or through
+// others, and all of their prerequisites.
 fn relatives_of(shared: Size, ancestors: [BitSet]) -> BitSet {
   var relatives = BitSet.new()
   for test, above in ancestors {

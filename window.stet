@@ -192,12 +192,13 @@ pub type Selection { parts: List<Part> = [], spots: List<Spot> = [] }
 
 pub fn Selection.new() -> Selection { Selection {} }
 pub fn Selection.is_empty(self) -> Bool { @parts.is_empty() }
+pub inline fn Selection.count(self) -> Int { @parts.sum(part => top_bits(part.lanes).count_ones()) }
 
 inline fn top_bits(row: Row) -> u64 { masks.bitmask_x64(k => row[k] >= 128) }
 inline fn has_any(lanes: Row) -> Bool { top_bits(lanes) != 0 }
 
 inline fn Selection.list_if_few(edit self) {
-  if @parts.sum(part => top_bits(part.lanes).count_ones()) > few_samples { return }
+  if @count() > few_samples { return }
   for part in @parts {
     var bits = top_bits(part.lanes)
     while bits != 0 {

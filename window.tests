@@ -81,7 +81,7 @@ test "scores and costs agree with a list of the latest samples" (seed: Int) {
   window.split(0, edit passed, edit stopped)
   for (selection, is_passed) in [(passed, true), (stopped, false)] {
     picked = latest.filter(sample => sample[0].passed == is_passed)
-    expect selection.is_empty() == picked.is_empty()
+    expect selection.is_empty() == picked.is_empty() and selection.count() == picked.size
     expect window.score(1, selection) == Score {
       stopped: picked.count(sample => not sample[1].passed),
       cost: plain_cost([1], picked),
