@@ -105,6 +105,14 @@ test "a test's failure reaches the caller, and leaves no partial sample" {
   expect chain.sample_count == 0 and chain.window.size == 0
 }
 
+test "a failure isn't hidden on a sampled item that's already rejected" {
+  var chain = Chain.new(Check.all, options: always_sampling)
+  expect chain.passes(check => {
+    if check is :in_stock { fail Unreachable {} }
+    Verdict { passed: false, cost: 1 }
+  }) fails Unreachable {}
+}
+
 test "each phase of a repeating stream is sampled at about the rate that was asked for" {
   var chain = Chain.new(Check.all, options: Options { sample_one_in: 8 }), sampled = [0; 8]
   for item in 0..32_000 {

@@ -31,6 +31,17 @@ fn samples_of(costs: [Int], rows: [Str]) -> List<List<Verdict>> {
   }))
 }
 
+// Skips each test whose prerequisites didn't pass. They have to come before it in `needs`.
+fn sample_by(needs: [List<Size>], verdict_of: fn(Size) -> Verdict) -> List<Verdict> {
+  var sample = List<Verdict>()
+  for test, direct in needs {
+    verdict = verdict_of(test)
+    sample.push(if direct.all(needed => sample[needed].passed) { verdict } else { skipped })
+  }
+
+  sample
+}
+
 const independent: List<List<Size>> = [[], [], []]
 
 test "tests are ranked by what they reject for their cost" {
@@ -75,6 +86,42 @@ test "the prerequisites in a group are ranked too" {
   expect proposal([0, 1, 2], [[], [], [0, 1]], samples) == [1, 0, 2]
 }
 
+const three_checks: List<List<Size>> = [[], [0], [0], [0], []]
+
+test "of the candidates that tie, the earliest in the current order joins" {
+  // 1 and 2 tie. With 1 the group stops 3 for 52, as 4 does, but with 2 first it pays 54.
+  samples = samples_of([10, 2, 1, 2, 13], [".xx.x", ".x..x", "...xx", "....."])
+  expect proposal([0, 1, 2, 3, 4], three_checks, samples) == [0, 1, 3, 2, 4]
+  expect proposal([0, 2, 1, 3, 4], three_checks, samples) == [4, 0, 2, 1, 3]
+}
+
+test "a group stops growing at a candidate that would only keep its score" {
+  // 0 stops 1 for 20, as 4 does. So would 1, though 2 would then raise that to 3 for 55.
+  samples = samples_of([4, 5, 5, 5, 8], ["x---.", ".x...", "..x..", "....x", "....x"])
+  expect proposal([4, 0, 1, 2, 3], three_checks, samples) == [4, 0, 1, 2, 3]
+}
+
+test "a group may need every survivor to win" {
+  samples = samples_of([10, 1, 1, 1, 6], [".x..x", "..x.."])
+  expect proposal([4, 0, 1, 2, 3], three_checks, samples) == [0, 1, 2, 4, 3]
+}
+
+test "another test may come between the members of a group" {
+  // 2 helps to repay 0, but once that's placed, 4 rejects more for its cost.
+  rows = [".x...", ".x...", ".x...", "..x..", "....x", "....."]
+  expect proposal([0, 1, 2, 3, 4], three_checks, samples_of([20, 1, 10, 1, 8], rows))
+    == [0, 1, 4, 2, 3]
+}
+
+test "a shared test keeps its group's score among the prerequisites of a better test" {
+  // 4 is the best. Of the two that it needs, 0 stops 1 for 100, and the group of 1 stops 4 for 155.
+  var rows: List<Str> = ["x...-", "..x.x", "....x", "....x"]
+  rows.grow_by(6, "...x.")
+  rows.grow_by(10, ".....")
+  needs: List<List<Size>> = [[], [], [1], [], [0, 1]]
+  expect proposal([0, 1, 2, 3, 4], needs, samples_of([5, 2, 1, 11, 0], rows)) == [1, 2, 0, 4, 3]
+}
+
 // The rule in SPEC.md, with nothing kept from one step to the next. No cost may be 0.
 fn plain_greedy(tests: [Size], samples: [List<Verdict>]) -> List<Size> {
   var order = List<Size>()
@@ -110,20 +157,28 @@ test "a proposal is the plain one, and is only given up if that costs more than 
   tests = List.filled_by(rng.below(8), test => Size(test))
   needs = tests.map(test => tests[..test].filter(_ => rng.chance(0.25)))
   samples = List.filled_by(rng.below(80), _ => {
-    var sample = List<Verdict>()
-    for test in tests {
-      is_runnable = needs[test].all(needed => sample[needed].passed)
-      verdict = Verdict { passed: rng.chance(0.8), cost: rng.below(5) }
-      sample.push(if is_runnable { verdict } else { skipped })
-    }
-
-    sample
+    sample_by(needs, _ => Verdict { passed: rng.chance(0.8), cost: rng.below(5) })
   })
 
   expected = plain_propose(tests, needs, samples)
   cost = plain_cost(expected, samples)
   expect proposal(tests, needs, samples, limit: cost) == expected
   expect proposal(tests, needs, samples, limit: cost - 1) is none
+}
+
+// Few samples and small costs make ties, and dear prerequisites make the groups matter.
+test "chains that share many prerequisites get the plain proposal" (seed: Int) {
+  var rng = random.new(seed)
+  for _ in 0..10 {
+    tests = List.filled_by(rng.between(3, 12), test => Size(test))
+    needs = tests.map(test => tests[..min(test, 5)].filter(_ => rng.chance(0.3)))
+    costs = tests.map(test => rng.below(if needs.any(direct => direct.has(test)) { 20 } else { 4 }))
+    samples = List.filled_by(rng.between(1, 12), _ => {
+      sample_by(needs, test => Verdict { passed: rng.chance(0.9), cost: costs[test] })
+    })
+
+    expect proposal(tests, needs, samples) == plain_propose(tests, needs, samples)
+  }
 }
 
 type TreeSize = Size where 2 <= it <= 40
@@ -151,14 +206,7 @@ fn draw_tree(seed: Int, test_count: TreeSize, join_count: JoinCount) -> Tree {
   costs = tests.map(test => if is_falling { test_count - test } else { rng.below(5) })
   samples = List.filled_by(2 * test_count, _ => {
     rejecter = rng.below(test_count)
-    var sample = List<Verdict>()
-    for test in tests {
-      is_runnable = needs[test].all(needed => sample[needed].passed)
-      verdict = Verdict { passed: test != rejecter, cost: costs[test] }
-      sample.push(if is_runnable { verdict } else { skipped })
-    }
-
-    sample
+    sample_by(needs, test => Verdict { passed: test != rejecter, cost: costs[test] })
   })
 
   Tree { tests, needs, samples }
