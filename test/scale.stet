@@ -39,8 +39,34 @@ fn review_line(test_count: Size) {
   Console.print("{test_count} tests in a line, one review: {took}")
 }
 
+// Half of the tests are behind a parser that's listed first but belongs after all of the others, so
+// its group has to grow in full before each of those is placed.
+fn review_parser(test_count: Size) {
+  tests = List.filled_by(test_count, test => Int(test))
+  checks_end = test_count / 2
+  rules = tests[1..checks_end].map(then => Prerequisite { first: 0, then })
+  options = Options { window_size: test_count, review_every: test_count }
+  var chain = Chain.new(tests, rules, options)
+  start = Clock.monotonic()
+  for item in tests {
+    _ = chain.sample(test => {
+      Verdict { passed: test == 0 or test != item, cost: if test == 0 { 10_000 } else { 1 } }
+    })
+  }
+
+  // Unoptimized, this takes about 0.2 s.
+  took = Clock.monotonic() - start
+  if chain.order() != tests[checks_end..] + tests[..checks_end] { panic("the parser didn't move") }
+  if took > 10s {
+    panic("reviewing a parser among {test_count} tests took {took}")
+  }
+
+  Console.print("{test_count} tests, half behind one parser, one review: {took}")
+}
+
 fn main() {
   review_line(2000)
+  review_parser(300)
   run(10, 10_000_000, false)
   run(100, 1_000_000, true)
   run(1000, 20_000, false)
