@@ -2,12 +2,33 @@
 
 import bitset { BitSet }
 
+// How many different tests declare this one as a prerequisite.
+spec fn times_needed(test: Int, needs: [List<Size>]) -> Int {
+  needs.count(direct => direct.has(test))
+}
+
 // Returns each shared test's relatives, and none for the other tests. `ancestors` has each test's
 // prerequisites, with theirs too.
 pub fn find_relatives(needs: [List<Size>], ancestors: [BitSet]) -> List<BitSet?> {
+  claim result.size == needs.size
+  claim every test, relatives in result {
+    (relatives is not none) == (times_needed(test, needs) >= 2)
+  }
+
   var needed = BitSet.new(), needed_again = BitSet.new()
-  for direct in needs {
-    for test in direct {
+  for at, direct in needs {
+    invariant every test: Size { needed.has(test) == (times_needed(test, needs[..at]) >= 1) }
+    invariant every test: Size {
+      needed_again.has(test) == (times_needed(test, needs[..at]) >= 2)
+    }
+
+    spec before = needed_again
+    for count, test in direct {
+      invariant every other: Size {
+        needed_again.has(other)
+          == (before.has(other) or (needed.has(other) and direct[..count].has(other)))
+      }
+
       if needed.has(test) { needed_again.add(test) }
     }
 
