@@ -60,17 +60,36 @@ With these, the first review comes after about 2,000 items, and the window spans
 **Declare every prerequisite.** A test may be moved ahead of any other, and a sampled item goes on after a rejection. So if one test relies on another having passed, say so. If `run` fails, the call fails, so a test that can fail may do so on a sampled item that has already been rejected, or on one that another order would simply have rejected.
 
 ## How it chooses
-A sampled item meets every test whose prerequisites pass. At a review, the first test is the one that rejects the most of the window for its cost. The second is chosen the same way from the samples that survive the first, and so on. A test is scored together with the prerequisites that it still waits for, so a parser that rejects nothing moves up if one of the tests that it unlocks is worth it. Tests that share a parser aren't scored together, so it stays back if they're only worth it between them. This is greedy, and needn't find the best order.
+A sampled item meets every test whose prerequisites pass. At a review, the first test is the one that rejects the most of the window for its cost. The second is chosen the same way from the samples that survive the first, and so on. A test is scored together with the prerequisites that it still waits for, so a parser that rejects nothing moves up if one of the tests that it unlocks is worth it. This is greedy, and needn't find the best order.
+
+A test is *shared* if two or more different tests declare it as a prerequisite, as checks on a record's fields do with its parser. Those can repay it together. Each time that the next test is chosen, a shared test that's waiting is scored by a group that grows:
+1. The group starts as the shared test and the prerequisites that it waits for.
+2. The candidates are the waiting tests outside the group that need the shared test, directly or through others. Each is scored with its waiting prerequisites that aren't in the group, on the samples that survive both the placed tests and the group.
+3. The best candidate joins, with those prerequisites, if that raises what the group rejects for its cost. Each test is paid for once, and each rejected sample counts once. Of candidates that tie, the best is the earliest in the current order.
+4. This repeats until the best candidate wouldn't raise the score, or none is left.
+
+So checks that reject different items add up, those that reject the same items don't, and a dear check doesn't hold the others back. A group is only a way to score. Tests are still placed one at a time, so another may come between its members.
 
 ## Speed and memory
 bench/main.stet runs two streams whose tests take about 3 ns each. On one core of a recent Xeon, 100 million records through 12 tests take about 2.6 s, and 10 million through 200 about 1 s. Most of that is the tests themselves, and the branches on their verdicts. Samples and reviews are about an eighth of the first, and a quarter of the second.
 
 The window takes a byte for each test and sample while every cost is under 128, and another byte for each further 7 bits of the largest cost so far. So 200 tests take 50 KB. Reviews slow down in step with those bytes, so don't report costs in a finer unit than you need. Choosing the items to sample is quickest if `sample_one_in` is a power of two.
 
-A review stops as soon as its order can't save enough. One that runs to the end grows with the square of the number of tests, or with the cube if many of them have several prerequisites. With 1,000 tests, 500 of them in a line, a review takes about 2 to 7 ms.
+A review stops as soon as its order can't save enough. With no shared test, one that runs to the end grows with the square of the number of tests, or with the cube if many of them have several prerequisites. With 1,000 tests, 500 of them in a line, a review takes about 2 to 7 ms.
+
+Shared tests only slow the reviews. Growing a group takes up to the square of the number of tests behind it, and it's done again for each test that's placed ahead of it, so a review with one parser grows at worst with the cube. A group is given up once it can't beat a test that's earlier in the current order, so that's mostly seen when a parser has to move back. bench/review.stet times whole reviews, with the default window:
+
+| The parser | 200 tests, 100 behind one parser | 1,000 tests, 500 behind one parser |
+|-|-|-|
+| moves to the front | 0.8 ms | 8 ms |
+| stays at the back | 0.8 ms | 6 ms |
+| moves from the front to the back | 12 ms | 200 ms |
+
+Shared tests that are behind one another each grow a group over the same tests. That takes a review up to the fourth power, and beyond if many of the tests have several prerequisites. With half of 200 tests nested that way, a review takes about 5 to 60 ms. With half of 1,000 it can take over a second, or over 10 s with several prerequisites each, so raise `review_every` for such a chain.
 
 ## What's proved
 - `Chain.new` accepts every list that has no repeated name, no unknown name and no cycle, and never panics. If it refuses a list, the fault that it names is really there. The chain has your prerequisites and no others.
+- A test is found to be shared exactly when two or more different tests declare it as a prerequisite. How its group is scored is only tested.
 - Every order has each test exactly once, after its prerequisites. That covers the first order and each proposed one.
 - A test only runs on an item after its prerequisites have passed it, and never twice, even while sampling. In `passes` and `passes_timed`, an item that isn't drawn for sampling stops at its first rejection.
 - An item passes only if every test ran and passed it, and is rejected only if a test rejected it. A call only fails if a test did.
@@ -86,7 +105,7 @@ A review stops as soon as its order can't save enough. One that runs to the end 
 
 ### What's only tested
 These are tested against a model, a plain version of the whole chain and examples:
-- what the first order is, which order is proposed, and that a worthwhile one is adopted at the next review
+- what the first order is, which order is proposed, including how a shared test's group grows, and that a worthwhile one is adopted at the next review
 - that an item meets its tests in the sequence that `order()` shows, and `switch_count`
 - which items are sampled and how often
 - that the cost which `passes_timed` records is the time that the test took
