@@ -83,13 +83,13 @@ Shared tests only slow the reviews. Growing a group takes up to the square of th
 |-|-|-|
 | moves to the front | 0.8 ms | 8 ms |
 | stays at the back | 0.8 ms | 6 ms |
-| moves from the front to the back | 12 ms | 200 ms |
+| moves from the front to the back | 9 to 14 ms | 200 ms |
 
 Shared tests that are behind one another each grow a group over the same tests. That takes a review up to the fourth power, and beyond if many of the tests have several prerequisites. With half of 200 tests nested that way, a review takes about 5 to 60 ms. With half of 1,000 it can take over a second, or over 10 s with several prerequisites each, so raise `review_every` for such a chain.
 
 ## What's proved
 - `Chain.new` accepts every list that has no repeated name, no unknown name and no cycle, and never panics. If it refuses a list, the fault that it names is really there. The chain has your prerequisites and no others.
-- A test is found to be shared exactly when two or more different tests declare it as a prerequisite. How its group is scored is only tested.
+- A test is found to be shared exactly when two or more different tests declare it as a prerequisite. What a review then does with it is only tested.
 - Every order has each test exactly once, after its prerequisites. That covers the first order and each proposed one.
 - A test only runs on an item after its prerequisites have passed it, and never twice, even while sampling. In `passes` and `passes_timed`, an item that isn't drawn for sampling stops at its first rejection.
 - An item passes only if every test ran and passed it, and is rejected only if a test rejected it. A call only fails if a test did.
