@@ -11,6 +11,10 @@ None.
 5. No test runs twice on one item, and an item that isn't sampled stops at its first rejection.
 6. If a test fails, the call fails, even on a sampled item that's already rejected. A failure is never hidden.
 7. A chain with no shared test scores each test with just the prerequisites that it waits for, and pays nothing for the groups below. Nor does an item that isn't sampled.
+8. Unless I request samples, overhead never exceeds the budget by more than the overhead of one item.
+9. Work and overhead always add up to exactly what my tests cost, even with the largest costs allowed.
+10. Neither a budget nor a quick start changes which items pass, or lets the order change without the saving that I asked for.
+11. A chain with no budget and no quick start pays nothing for either.
 
 ## Other rules
 - The first order is the user's list, except that a test waits until its prerequisites are in.
@@ -23,7 +27,19 @@ None.
 - A group is only a way to score. Tests are placed one at a time, so another test may come between its members.
 - Tests that the window can't tell apart keep their current order. That includes those that reject none of the survivors, whatever they cost.
 - A saving of exactly `min_saving_percent` is enough, but a saving of nothing never is.
-- Items are sampled at random and not at a fixed interval, so a stream that repeats can't hide a phase. The same seed samples the same items.
+- Items are sampled at random and not at a fixed interval, so a stream that repeats can't hide a phase. The same seed draws the same items, with or without a budget or a quick start. Each call of `passes` or `passes_timed` uses up one draw, even in the quick start or over budget, and a call of `sample` uses none.
+- The *budget* is a whole percentage from 0 to 100, and by default there's none. Only a chain with a budget has figures, which cover its whole life:
+  - *Items* is how many it has been given, by any call.
+  - *Work* is what each item's tests cost, as they ran, up to and including its first rejection.
+  - *Overhead* is what the tests cost that ran after an item's first rejection.
+  - *Held back* is how many items weren't sampled because of the budget.
+- The chain is over budget when overhead is more than that percentage of work. Exactly that much isn't over, and unspent budget carries forward without limit.
+- An item that the chain would sample is held back if the chain is over budget as it arrives. It runs like any item that isn't sampled, and isn't made up for. An item that's sampled on request is never held back, but counts in the figures.
+- A sample that has begun is always finished, and an item's own verdicts never decide whether it's sampled.
+- A call that fails adds no sample, but counts in the figures. The tests that gave a verdict count at their cost, and the one that failed counts nothing.
+- With a budget, a timed call times every test that it runs. Without one, only sampled items read the clock.
+- The *quick start* is a number of samples, 0 by default. Until the chain has taken that many, it would sample every item, subject to the budget. Samples on request count toward it, as do those that have left the window. A call that fails doesn't.
+- The sample that completes the quick start brings a review. So does every `review_every`th sample, counting from the first of all. If both fall on one sample, there's one review.
 - A review uses whatever the window holds, even if it isn't full. Switching doesn't empty it.
 - Names are compared with `==`, so NaN is never a repeat, and no prerequisite can name it.
 - A prerequisite may be declared twice. A test that's its own prerequisite is a cycle.
