@@ -29,6 +29,7 @@ pub type Verdict = sample.Verdict
 pub data Prerequisite<Name> { first: Name, then: Name }
 
 pub type Count = Int where it >= 1
+pub type SampleCount = Int where it >= 0
 pub type Percent = Int where 0 <= it <= 100
 
 pub data Options {
@@ -47,6 +48,9 @@ pub data Options {
 
   // Decides which items are sampled, so a run can be repeated.
   seed: Int = 0,
+
+  // Every item is sampled until there have been this many samples, and then the order is reviewed.
+  quick_start: SampleCount = 0,
 }
 
 pub type SetupError<Name> =
@@ -131,6 +135,11 @@ spec fn Chain.has_recorded_item(self, earlier: Chain<Name>) -> Bool {
     and runner.is_record_of_item<Name>(newest, @needs)
     and @window.samples() == latest(earlier.window.samples() + [newest], @options.window_size)
     and @sample_count == earlier.sample_count + 1
+}
+
+// This call's item was drawn, or came in the quick start.
+spec fn Chain.would_sample(self) -> Bool {
+  Schedule.advance returned true or @sample_count < @options.quick_start
 }
 
 // Nothing has changed but the countdown to the next sample.
@@ -280,9 +289,9 @@ pub inline fn Chain.passes<Name: Equal + Copy + Owned, E>(
   claim if succeeds { is_what_tests_said<Name>(result, @tests.size) }
   claim never uses ask except [Chain.judge]
   claim Chain.judge.calls.size <= 1
-  claim before Chain<Name>.judge(_, sampling) { sampling == Schedule.advance returned true }
+  claim before Chain<Name>.judge(_, sampling) { sampling == (old self).would_sample() }
 
-  is_sampled = @schedule.advance()
+  is_sampled = @schedule.advance() or @is_starting()
   @judge(is_sampled, run)
 }
 
@@ -297,9 +306,9 @@ pub inline fn Chain.passes_timed<Name: Equal + Copy + Owned, E>(
   claim if succeeds { is_what_tests_said<Name>(result, @tests.size) }
   claim never uses ask except [Chain.judge]
   claim Chain.judge.calls.size <= 1
-  claim before Chain<Name>.judge(_, sampling) { sampling == Schedule.advance returned true }
+  claim before Chain<Name>.judge(_, sampling) { sampling == (old self).would_sample() }
 
-  is_sampled = @schedule.advance()
+  is_sampled = @schedule.advance() or @is_starting()
   @judge(is_sampled, name => {
     if not is_sampled { return Verdict { passed: run(name), cost: 0 } }
     start = now()
@@ -322,6 +331,8 @@ pub fn Chain.sample<Name: Equal + Copy + Owned, E>(
 
   @judge(true, run)
 }
+
+fn Chain.is_starting(self) -> Bool { @sample_count < @options.quick_start }
 
 // Every item comes through here. Each caller claims to call this once, and to run tests in no other
 // way, so that the rules below hold for the whole of the user's call.
@@ -378,7 +389,9 @@ fn Chain.record(edit self, verdicts: Sample) {
 
   @window.add(verdicts)
   @sample_count += 1
-  if @sample_count % @options.review_every == 0 { @review() }
+  if @sample_count % @options.review_every == 0 or @sample_count == @options.quick_start {
+    @review()
+  }
 }
 
 fn Chain.review(edit self) {

@@ -22,7 +22,8 @@ pub fn PlainChain.new(first_order: [Size], needs: [List<Size>], options: Options
 }
 
 pub fn PlainChain.passes<E>(edit self, run: fn(Size) -> Verdict fails E) -> Bool fails E {
-  if @rng.below(@options.sample_one_in) == 0 { return @sample(run) }
+  is_drawn = @rng.below(@options.sample_one_in) == 0
+  if is_drawn or @sample_count < @options.quick_start { return @sample(run) }
   for test in @order {
     if not run(test).passed { return false }
   }
@@ -39,7 +40,10 @@ pub fn PlainChain.sample<E>(edit self, run: fn(Size) -> Verdict fails E) -> Bool
   if @samples.size == @options.window_size { _ = @samples.remove(0) }
   @samples.push(verdicts)
   @sample_count += 1
-  if @sample_count % @options.review_every == 0 { @review() }
+  if @sample_count == @options.quick_start or @sample_count % @options.review_every == 0 {
+    @review()
+  }
+
   verdicts.all(verdict => verdict.passed)
 }
 

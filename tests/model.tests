@@ -91,6 +91,7 @@ test "the defaults are those in the README" {
     review_every: 32,
     min_saving_percent: 5,
     seed: 0,
+    quick_start: 0,
   }
 }
 

@@ -112,6 +112,19 @@ test "short chains with any options" (seed: Int) {
   compare_stream(edit rng, rng.below(9), 120, options)
 }
 
+test "short chains with a quick start" (seed: Int) {
+  var rng = random.new(seed)
+  options = Options {
+    sample_one_in: rng.between(1, 8),
+    window_size: rng.between(1, 30),
+    review_every: rng.between(1, 12),
+    seed,
+    quick_start: rng.below(40),
+  }
+
+  compare_stream(edit rng, rng.below(9), 120, options)
+}
+
 test "a long chain with a window of the usual size" {
   set_time_limit(120s)
   var rng = random.new(each(0..4))
