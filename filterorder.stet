@@ -11,6 +11,7 @@ pub module
 part proofs/setup
 
 import bitset { BitSet }
+import ./budget { Budget }
 import ./greedy
 import ./precedence { is_allowed }
 import ./runner { ask, is_what_tests_said }
@@ -25,12 +26,15 @@ pub type Cost = sample.Cost
 // What one test said about one item, and what it cost to find out.
 pub type Verdict = sample.Verdict
 
+// What a chain with a budget has spent in its whole life.
+pub type Figures = budget.Figures
+
 // The test `then` only runs on an item that `first` has passed.
 pub data Prerequisite<Name> { first: Name, then: Name }
 
 pub type Count = Int where it >= 1
 pub type SampleCount = Int where it >= 0
-pub type Percent = Int where 0 <= it <= 100
+pub type Percent = budget.Percent
 
 pub data Options {
   // On average, one item in this many is sampled.
@@ -51,6 +55,10 @@ pub data Options {
 
   // Every item is sampled until there have been this many samples, and then the order is reviewed.
   quick_start: SampleCount = 0,
+
+  // No item is sampled, except on request, while the overhead is more than this much of the work.
+  // See `Chain.figures`.
+  budget_percent: Percent? = none,
 }
 
 pub type SetupError<Name> =
@@ -83,6 +91,7 @@ pub type Chain<Name: Equal + Copy + Owned> {
   options: Options,
   window: Window,
   schedule: Schedule,
+  budget: Budget?,
 
   // How many items have been sampled, including those that have left the window.
   pub readonly sample_count: Int = 0,
@@ -104,7 +113,7 @@ pub type Chain<Name: Equal + Copy + Owned> {
     (succeeds and @has_recorded_item(old self)) or @has_learned_nothing(old self)
   }
   claim every pub method {
-    fails or Schedule.advance never returned true or @has_recorded_item(old self)
+    fails or Chain.admit never returned true or @has_recorded_item(old self)
   }
 
 // Whether this is one of the chain's prerequisites, which are kept by position.
@@ -142,9 +151,18 @@ spec fn Chain.would_sample(self) -> Bool {
   Schedule.advance returned true or @sample_count < @options.quick_start
 }
 
-// Nothing has changed but the countdown to the next sample.
+// And the chain wasn't over budget as it arrived.
+spec fn Chain.samples_item(self) -> Bool { @would_sample() and not @is_over_budget() }
+
+pub spec fn Chain.is_over_budget(self) -> Bool {
+  @options.budget_percent is some(percent)
+    and @figures() is some(figures)
+    and 100 * figures.overhead > percent * figures.work
+}
+
+// Nothing has changed but the countdown to the next sample, and the figures.
 spec fn Chain.has_learned_nothing(self, earlier: Chain<Name>) -> Bool {
-  identical(self, Chain { ..earlier, schedule: @schedule })
+  identical(self, Chain { ..earlier, schedule: @schedule, budget: @budget })
 }
 
 // If the order has changed, it costs less on the window than the earlier one, and by enough.
@@ -238,6 +256,7 @@ pub fn Chain.new(
     options,
     window,
     schedule: Schedule.new(options.sample_one_in, options.seed),
+    budget: options.budget_percent.map(percent => Budget.new(percent)),
   }
 }
 
@@ -277,6 +296,9 @@ pub fn Chain.order(self) -> List<Name> {
   @current.map(test => @tests[test])
 }
 
+// Returns what the chain has spent so far, or none if it has no budget.
+pub fn Chain.figures(self) -> Figures? { @budget?.figures }
+
 // Returns whether one item passes every test. `run` applies the named test to that item. If it
 // fails, so does this call.
 //
@@ -289,14 +311,15 @@ pub inline fn Chain.passes<Name: Equal + Copy + Owned, E>(
   claim if succeeds { is_what_tests_said<Name>(result, @tests.size) }
   claim never uses ask except [Chain.judge]
   claim Chain.judge.calls.size <= 1
-  claim before Chain<Name>.judge(_, sampling) { sampling == (old self).would_sample() }
+  claim before Chain<Name>.judge(_, sampling) { sampling == (old self).samples_item() }
 
-  is_sampled = @schedule.advance() or @is_starting()
+  is_sampled = @admit()
   @judge(is_sampled, run)
 }
 
 // Like `passes`, but a test's cost is the time that it takes, in microseconds. Pass
-// `() => Clock.monotonic()` for `now`, which is only called for sampled items.
+// `() => Clock.monotonic()` for `now`, which is only called for sampled items unless there's a
+// budget.
 pub inline fn Chain.passes_timed<Name: Equal + Copy + Owned, E>(
   edit self,
   now: fn() -> MonotonicTime,
@@ -306,11 +329,12 @@ pub inline fn Chain.passes_timed<Name: Equal + Copy + Owned, E>(
   claim if succeeds { is_what_tests_said<Name>(result, @tests.size) }
   claim never uses ask except [Chain.judge]
   claim Chain.judge.calls.size <= 1
-  claim before Chain<Name>.judge(_, sampling) { sampling == (old self).would_sample() }
+  claim before Chain<Name>.judge(_, sampling) { sampling == (old self).samples_item() }
 
-  is_sampled = @schedule.advance() or @is_starting()
+  is_sampled = @admit()
+  is_timed = is_sampled or @budget is not none
   @judge(is_sampled, name => {
-    if not is_sampled { return Verdict { passed: run(name), cost: 0 } }
+    if not is_timed { return Verdict { passed: run(name), cost: 0 } }
     start = now()
     passed = run(name)
     Verdict { passed, cost: (now() - start).micros() }
@@ -329,10 +353,17 @@ pub fn Chain.sample<Name: Equal + Copy + Owned, E>(
   claim never uses ask except [Chain.judge]
   claim Chain.judge.calls.size <= 1
 
+  if edit @budget is some(kept) { kept.begin_item() }
   @judge(true, run)
 }
 
-fn Chain.is_starting(self) -> Bool { @sample_count < @options.quick_start }
+// Moves on by one item, and returns whether it's sampled. Every item has its draw, so that neither
+// the quick start nor the budget changes which of the later ones are drawn.
+inline fn Chain.admit(edit self) -> Bool {
+  is_drawn = @schedule.advance()
+  would_sample = is_drawn or @sample_count < @options.quick_start
+  if edit @budget is some(kept) { kept.admit(would_sample) } else { would_sample }
+}
 
 // Every item comes through here. Each caller claims to call this once, and to run tests in no other
 // way, so that the rules below hold for the whole of the user's call.
@@ -360,11 +391,15 @@ internal inline fn Chain.judge<Name: Equal + Copy + Owned, E>(
     is_sampled or every ask<Name> returned verdict { verdict.passed }
   }
 
-  claim if fails or not is_sampled { identical(self, old self) }
+  claim if fails or not is_sampled { @has_learned_nothing(old self) }
   claim if succeeds and is_sampled { @has_recorded_item(old self) }
   claim @keeps_or_improves(old self)
 
   if is_sampled { return @judge_sample(run) }
+  if edit @budget is some(kept) {
+    return runner.until_rejected(@current, @current_names, @needs, name => kept.charge(run(name)))
+  }
+
   runner.until_rejected(@current, @current_names, @needs, run)
 }
 
@@ -375,9 +410,14 @@ internal simd fn Chain.judge_sample<Name: Equal + Copy + Owned, E>(
 ) -> Bool fails E {
   claim asks_by_name(old @tests) and fails == ask<Name> failed _
   claim if succeeds { is_what_tests_said<Name>(result, @tests.size) }
-  claim if fails { identical(self, old self) } else { @has_recorded_item(old self) }
+  claim if fails { @has_learned_nothing(old self) } else { @has_recorded_item(old self) }
 
-  (passed, verdicts) = runner.all_runnable(@current, @current_names, @needs, run)
+  (passed, verdicts) = if edit @budget is some(kept) {
+    runner.all_runnable(@current, @current_names, @needs, name => kept.charge(run(name)))
+  } else {
+    runner.all_runnable(@current, @current_names, @needs, run)
+  }
+
   @record(verdicts)
   passed
 }

@@ -4,7 +4,7 @@
 // It shares no logic with the package, and shouldn't be made to.
 import bitset { BitSet }
 import random
-import ./filterorder { Options, Verdict }
+import ./filterorder { Figures, Options, Verdict }
 
 // The tests are numbered from 0, and needs[test] lists those that come directly before it.
 pub type PlainChain {
@@ -15,6 +15,10 @@ pub type PlainChain {
   pub readonly order: List<Size>,
   pub readonly sample_count: Int = 0,
   pub readonly switch_count: Int = 0,
+
+  // The verdicts that each item was given, in the order that its tests ran.
+  history: List<List<Verdict>> = [],
+  held_back: Int = 0,
 }
 
 pub fn PlainChain.new(first_order: [Size], needs: [List<Size>], options: Options) -> PlainChain {
@@ -23,18 +27,52 @@ pub fn PlainChain.new(first_order: [Size], needs: [List<Size>], options: Options
 
 pub fn PlainChain.passes<E>(edit self, run: fn(Size) -> Verdict fails E) -> Bool fails E {
   is_drawn = @rng.below(@options.sample_one_in) == 0
-  if is_drawn or @sample_count < @options.quick_start { return @sample(run) }
+  if is_drawn or @sample_count < @options.quick_start {
+    if not @is_over_budget() { return @sample(run) }
+    @held_back += 1
+  }
+
+  @history.push([])
   for test in @order {
-    if not run(test).passed { return false }
+    verdict = run(test)
+    @history[@history.size - 1].push(verdict)
+    if not verdict.passed { return false }
   }
 
   true
 }
 
+fn PlainChain.is_over_budget(self) -> Bool {
+  percent = @options.budget_percent else return false
+  figures = @figures() else panic("there's a budget")
+  100 * figures.overhead > percent * figures.work
+}
+
+pub fn PlainChain.figures(self) -> Figures? {
+  if @options.budget_percent is none { return none }
+  var figures = Figures { items: @history.size, held_back: @held_back }
+  for verdicts in @history {
+    first_rejection = verdicts.find_where(verdict => not verdict.passed) else verdicts.size
+    for at, verdict in verdicts {
+      if at <= first_rejection {
+        figures.work += verdict.cost
+      } else {
+        figures.overhead += verdict.cost
+      }
+    }
+  }
+
+  figures
+}
+
 pub fn PlainChain.sample<E>(edit self, run: fn(Size) -> Verdict fails E) -> Bool fails E {
   var verdicts = List.filled(@needs.size, Verdict { passed: false, cost: 0 })
+  @history.push([])
   for test in @order {
-    if @needs[test].all(needed => verdicts[needed].passed) { verdicts[test] = run(test) }
+    if @needs[test].all(needed => verdicts[needed].passed) {
+      verdicts[test] = run(test)
+      @history[@history.size - 1].push(verdicts[test])
+    }
   }
 
   if @samples.size == @options.window_size { _ = @samples.remove(0) }

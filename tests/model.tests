@@ -1,6 +1,7 @@
 // Checks the package from outside, against a model that's written from SPEC.md.
 import filterorder { Chain, Options, Prerequisite, Verdict }
 import random
+import ./stopwatch { FakeStopwatch, Stopwatch }
 
 // What each test would say about the item, including tests that the chain may not run.
 type Item = List<Verdict>
@@ -92,6 +93,7 @@ test "the defaults are those in the README" {
     min_saving_percent: 5,
     seed: 0,
     quick_start: 0,
+    budget_percent: none,
   }
 }
 
@@ -144,19 +146,6 @@ test "every rule holds on a stream that keeps changing" (seed: Int) {
 }
 
 data Broken {}
-
-// A simulated sleep is rounded up to a millisecond, so the tests move this clock themselves.
-port Stopwatch {
-  now() -> MonotonicTime
-  advance(time: Duration)
-}
-
-type FakeStopwatch { time: MonotonicTime = MonotonicTime.distant_past() }
-
-FakeStopwatch is Stopwatch {
-  fn now(self) -> MonotonicTime { @time }
-  fn advance(edit self, time: Duration) { @time += time }
-}
 
 with Stopwatch = FakeStopwatch {}
 

@@ -1,5 +1,5 @@
 // Gives the same streams to the chain and to its plain version, which must never differ.
-import filterorder { Chain, Options, Prerequisite, Verdict }
+import filterorder { Chain, Options, Percent, Prerequisite, Verdict }
 import random
 import ../plain { PlainChain }
 
@@ -57,7 +57,7 @@ fn Pair.compare(edit self, item: Item, is_forced: Bool) {
   }
 
   expect tuned == plain and tuned_ran == plain_ran
-  expect @tuned.order() == @plain.order
+  expect @tuned.order() == @plain.order and @tuned.figures() == @plain.figures()
   expect @tuned.sample_count == @plain.sample_count and @tuned.switch_count == @plain.switch_count
 }
 
@@ -112,14 +112,15 @@ test "short chains with any options" (seed: Int) {
   compare_stream(edit rng, rng.below(9), 120, options)
 }
 
-test "short chains with a quick start" (seed: Int) {
+test "short chains with a quick start, a budget or both" (seed: Int) {
   var rng = random.new(seed)
   options = Options {
     sample_one_in: rng.between(1, 8),
     window_size: rng.between(1, 30),
     review_every: rng.between(1, 12),
     seed,
-    quick_start: rng.below(40),
+    quick_start: if rng.chance(0.3) { 0 } else { rng.below(40) },
+    budget_percent: if rng.chance(0.3) { none } else { Percent(rng.between(0, 100)) },
   }
 
   compare_stream(edit rng, rng.below(9), 120, options)

@@ -1,5 +1,9 @@
-// The quick start, from outside. A test that's named for a case is the owner's worked example.
-import filterorder { Chain, Options, SampleCount, Verdict }
+// The quick start and the budget, from outside. The numbered cases are the owner's examples.
+import filterorder { Chain, Figures, Options, Percent, SampleCount, Verdict }
+import random
+import ./stopwatch { FakeStopwatch, Stopwatch }
+
+with Stopwatch = FakeStopwatch {}
 
 data Broken {}
 
@@ -54,6 +58,7 @@ test "case 5: a quick start samples the first items, and ends with a review" {
   expect tests_met(edit chain) == [:dear, :screen] and chain.sample_count == 5
   expect chain.order() == [:screen, :dear]
   expect tests_met(edit chain) == [:screen] and chain.sample_count == 5
+  expect chain.figures() is none
 }
 
 test "a sample on request can complete a quick start that's longer than the window" {
@@ -85,4 +90,111 @@ test "a quick start can be any number from 0 up" {
   options = Options { sample_one_in: seldom, quick_start: Int.max_value() }
   var chain = Chain<Test>.new([:screen, :dear], [], options)
   expect sampled_items(edit chain, 3) == [1, 2, 3]
+}
+
+const half = Options { sample_one_in: 1, budget_percent: 50 }
+
+test "case 1: items are held back until the work has paid for the overhead" {
+  var chain = Chain<Test>.new([:screen, :dear], [], half), met_dear = List<Int>()
+  expect chain.figures() == Figures { items: 0, work: 0, overhead: 0, held_back: 0 }
+  for item in 1..=50 {
+    if item == 21 {
+      expect chain.figures() == Figures { items: 20, work: 200, overhead: 100, held_back: 19 }
+    }
+
+    if tests_met(edit chain).has(:dear) { met_dear.push(item) }
+  }
+
+  expect met_dear == [1, 21, 41] and chain.sample_count == 3
+  expect chain.figures() == Figures { items: 50, work: 500, overhead: 300, held_back: 47 }
+}
+
+test "case 1, with timed calls" {
+  var chain = Chain<Test>.new([:screen, :dear], [], half), met_dear = List<Int>()
+  for item in 1..=50 {
+    _ = chain.passes_timed(
+      () => Stopwatch.now(),
+      test => {
+        if test is :dear { met_dear.push(item) }
+        Stopwatch.advance(test.cost * 1us)
+        test.verdict().passed
+      },
+    )
+  }
+
+  expect met_dear == [1, 21, 41] and chain.sample_count == 3
+  expect chain.figures() == Figures { items: 50, work: 500, overhead: 300, held_back: 47 }
+}
+
+test "case 2: a budget of nothing allows samples until one has overhead" {
+  var chain = Chain<Test>.new([:screen, :dear], [], Options { ..half, budget_percent: 0 })
+  for item in 1..=10 {
+    _ = chain.passes(test => Verdict { passed: test is :dear or item <= 3, cost: test.cost })
+    expect chain.sample_count == min(item, 4)
+  }
+
+  expect chain.figures() == Figures { items: 10, work: 400, overhead: 100, held_back: 6 }
+}
+
+test "case 3: a sample on request is never held back, but is counted" {
+  var chain = Chain<Test>.new([:screen, :dear], [], half)
+  expect sampled_items(edit chain, 45, requested: [1, 2]) == [1, 2, 41]
+  expect chain.figures() == Figures { items: 45, work: 450, overhead: 300, held_back: 42 }
+}
+
+test "case 4: a call that fails is counted, apart from the test that failed" {
+  var chain = Chain.new(Test.all, [], half)
+  expect chain.passes(test => test.verdict()) fails Broken {}
+  expect not chain.passes(test => test.verdict()) and chain.sample_count == 0
+  expect chain.figures() == Figures { items: 2, work: 20, overhead: 100, held_back: 1 }
+}
+
+test "case 6: the budget holds the quick start back" {
+  options = Options { ..half, sample_one_in: seldom, quick_start: 3 }
+  var chain = Chain<Test>.new([:screen, :dear], [], options)
+  expect sampled_items(edit chain, 100) == [1, 21, 41]
+  expect chain.figures() == Figures { items: 100, work: 1000, overhead: 300, held_back: 38 }
+}
+
+test "case 7: the figures are exact with the largest costs" {
+  var chain = Chain<Test>.new([:screen, :dear], [], Options { ..half, budget_percent: 99 })
+  for count in [1, 1, 2, 3] {
+    _ = chain.passes(test => Verdict { passed: test is :dear, cost: 9_223_372_036_854_775_807 })
+    expect chain.sample_count == count
+  }
+
+  expect chain.figures() == Figures {
+    items: 4,
+    work: 36_893_488_147_419_103_228,
+    overhead: 27_670_116_110_564_327_421,
+    held_back: 1,
+  }
+}
+
+// Each test has a cost and a rate at which it rejects. Returns what the whole stream cost.
+fn spent_on(tests: [(Size, F64)], item_count: Int, seed: Int) -> i128 {
+  options = Options { budget_percent: 5, quick_start: 32 }
+  var chain = Chain<Int>.new([0, 1, 2], [], options), rng = random.new(seed)
+  for _ in 0..item_count {
+    _ = chain.passes(test => {
+      (cost, rate) = tests[test]
+      Verdict { passed: not rng.chance(rate), cost }
+    })
+  }
+
+  figures = chain.figures() else panic("there's a budget")
+  figures.work + figures.overhead
+}
+
+test "case 8: the same options suit a dear test and a short run" {
+  set_time_limit(120s)
+  seed = each(0..5)
+  expect spent_on([(1, 0.99), (3, 0.9), (10_000, 0.3)], 100_000, seed) < 18 * 100_000
+  expect spent_on([(200, 0.05), (12, 0.5), (10, 0.8)], 1500, seed) < 80 * 1500
+}
+
+test "a budget is a percentage from 0 to 100" {
+  expect Percent.of(-1) is none and Percent.of(101) is none
+  var chain = Chain<Test>.new([:screen, :dear], [], Options { ..half, budget_percent: 100 })
+  expect sampled_items(edit chain, 25) == [1, 11, 21]
 }

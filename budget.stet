@@ -1,0 +1,51 @@
+// Counts what a chain's tests cost, and says when its sampling has cost too much.
+
+import ./sample { Verdict }
+
+pub type Percent = Int where 0 <= it <= 100
+
+// The costs are i128s, since each test's may be as large as any Int.
+pub data Figures {
+  // How many items the chain has been given, by any call.
+  items: Int = 0,
+
+  // What each item's tests cost, up to and including its first rejection.
+  work: i128 = 0,
+
+  // What the tests cost that ran after an item's first rejection.
+  overhead: i128 = 0,
+
+  // How many items weren't sampled because of the budget.
+  held_back: Int = 0,
+}
+
+pub type Budget {
+  pub readonly percent: Percent,
+  pub readonly figures: Figures = Figures {},
+  is_rejected: Bool = false,  // Whether a test has rejected the latest item.
+}
+
+pub fn Budget.new(percent: Percent) -> Budget { Budget { percent } }
+
+// Counts an item as it arrives, and returns whether to sample it.
+pub fn Budget.admit(edit self, would_sample: Bool) -> Bool {
+  is_held_back = would_sample and @is_over()
+  @figures.held_back += Int(is_held_back)
+  @begin_item()
+  would_sample and not is_held_back
+}
+
+fn Budget.is_over(self) -> Bool { @figures.overhead * 100 > @figures.work * @percent }
+
+pub fn Budget.begin_item(edit self) {
+  @figures.items += 1
+  @is_rejected = false
+}
+
+// Counts one of the latest item's verdicts, and hands it on. Each is counted as soon as it's given,
+// so none is lost if a later test fails.
+pub inline fn Budget.charge(edit self, verdict: Verdict) -> Verdict {
+  if @is_rejected { @figures.overhead += verdict.cost } else { @figures.work += verdict.cost }
+  @is_rejected = @is_rejected or not verdict.passed
+  verdict
+}
