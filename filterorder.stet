@@ -93,6 +93,9 @@ pub type Chain<Name: Equal + Copy + Owned> {
   schedule: Schedule,
   budget: Budget?,
 
+  // This many of the next items weren't drawn, and have no budget or quick start to see to.
+  plain_items: Size = 0,
+
   // How many items have been sampled, including those that have left the window.
   pub readonly sample_count: Int = 0,
 
@@ -113,7 +116,7 @@ pub type Chain<Name: Equal + Copy + Owned> {
     (succeeds and @has_recorded_item(old self)) or @has_learned_nothing(old self)
   }
   claim every pub method {
-    fails or Chain.admit never returned true or @has_recorded_item(old self)
+    fails or Chain.admit never returned :sampled or @has_recorded_item(old self)
   }
 
 // Whether this is one of the chain's prerequisites, which are kept by position.
@@ -162,7 +165,12 @@ pub spec fn Chain.is_over_budget(self) -> Bool {
 
 // Nothing has changed but the countdown to the next sample, and the figures.
 spec fn Chain.has_learned_nothing(self, earlier: Chain<Name>) -> Bool {
-  identical(self, Chain { ..earlier, schedule: @schedule, budget: @budget })
+  identical(self, Chain {
+    ..earlier,
+    schedule: @schedule,
+    plain_items: @plain_items,
+    budget: @budget,
+  })
 }
 
 // If the order has changed, it costs less on the window than the earlier one, and by enough.
@@ -311,10 +319,10 @@ pub inline fn Chain.passes<Name: Equal + Copy + Owned, E>(
   claim if succeeds { is_what_tests_said<Name>(result, @tests.size) }
   claim never uses ask except [Chain.judge]
   claim Chain.judge.calls.size <= 1
-  claim before Chain<Name>.judge(_, sampling) { sampling == (old self).samples_item() }
+  claim before Chain<Name>.judge(_, route) { (route is :sampled) == (old self).samples_item() }
 
-  is_sampled = @admit()
-  @judge(is_sampled, run)
+  route = @admit()
+  @judge(route, run)
 }
 
 // Like `passes`, but a test's cost is the time that it takes, in microseconds. Pass
@@ -329,12 +337,11 @@ pub inline fn Chain.passes_timed<Name: Equal + Copy + Owned, E>(
   claim if succeeds { is_what_tests_said<Name>(result, @tests.size) }
   claim never uses ask except [Chain.judge]
   claim Chain.judge.calls.size <= 1
-  claim before Chain<Name>.judge(_, sampling) { sampling == (old self).samples_item() }
+  claim before Chain<Name>.judge(_, route) { (route is :sampled) == (old self).samples_item() }
 
-  is_sampled = @admit()
-  is_timed = is_sampled or @budget is not none
-  @judge(is_sampled, name => {
-    if not is_timed { return Verdict { passed: run(name), cost: 0 } }
+  route = @admit()
+  @judge(route, name => {
+    if route is :plain { return Verdict { passed: run(name), cost: 0 } }
     start = now()
     passed = run(name)
     Verdict { passed, cost: (now() - start).micros() }
@@ -354,22 +361,38 @@ pub fn Chain.sample<Name: Equal + Copy + Owned, E>(
   claim Chain.judge.calls.size <= 1
 
   if edit @budget is some(kept) { kept.begin_item() }
-  @judge(true, run)
+  @judge(:sampled, run)
 }
 
-// Moves on by one item, and returns whether it's sampled. Every item has its draw, so that neither
-// the quick start nor the budget changes which of the later ones are drawn.
-inline fn Chain.admit(edit self) -> Bool {
+// How an item is run. One that's `charged` isn't sampled, but counts toward a budget.
+type Route = plain | charged | sampled
+
+// Moves on by one item. Most only count down, so they pay nothing for the options.
+inline fn Chain.admit(edit self) -> Route {
+  if @plain_items == 0 { return @choose_route() }
+  @plain_items -= 1
+  :plain
+}
+
+// Every item has its draw, so that neither the quick start nor the budget changes which of the
+// later ones are drawn. `simd` keeps this from being inlined into the caller's loop.
+simd fn Chain.choose_route(edit self) -> Route {
   is_drawn = @schedule.advance()
-  would_sample = is_drawn or @sample_count < @options.quick_start
-  if edit @budget is some(kept) { kept.admit(would_sample) } else { would_sample }
+  is_starting = @sample_count < @options.quick_start
+  if edit @budget is some(kept) {
+    return if kept.admit(is_drawn or is_starting) { :sampled } else { :charged }
+  }
+
+  if is_starting { return :sampled }
+  @plain_items = @schedule.skip_gap()
+  if is_drawn { :sampled } else { :plain }
 }
 
 // Every item comes through here. Each caller claims to call this once, and to run tests in no other
 // way, so that the rules below hold for the whole of the user's call.
 internal inline fn Chain.judge<Name: Equal + Copy + Owned, E>(
   edit self,
-  is_sampled: Bool,
+  route: Route,
   run: fn(Name) -> Verdict fails E,
 ) -> Bool fails E {
   claim asks_by_name(old @tests) and fails == ask<Name> failed _
@@ -388,19 +411,27 @@ internal inline fn Chain.judge<Name: Equal + Copy + Owned, E>(
 
   // Only a sampled item goes on after a rejection.
   claim before ask<Name> {
-    is_sampled or every ask<Name> returned verdict { verdict.passed }
+    route is :sampled or every ask<Name> returned verdict { verdict.passed }
   }
 
-  claim if fails or not is_sampled { @has_learned_nothing(old self) }
-  claim if succeeds and is_sampled { @has_recorded_item(old self) }
+  claim if fails or route is not :sampled { @has_learned_nothing(old self) }
+  claim if succeeds and route is :sampled { @has_recorded_item(old self) }
   claim @keeps_or_improves(old self)
 
-  if is_sampled { return @judge_sample(run) }
-  if edit @budget is some(kept) {
-    return runner.until_rejected(@current, @current_names, @needs, name => kept.charge(run(name)))
+  match route {
+    :plain => runner.until_rejected(@current, @current_names, @needs, run)
+    :charged => @judge_charged(run)
+    :sampled => @judge_sample(run)
   }
+}
 
-  runner.until_rejected(@current, @current_names, @needs, run)
+// `simd` keeps this from being inlined into the caller's loop, which would slow the plain items.
+internal simd fn Chain.judge_charged<Name: Equal + Copy + Owned, E>(
+  edit self,
+  run: fn(Name) -> Verdict fails E,
+) -> Bool fails E {
+  edit kept = @budget else panic("only a chain with a budget charges its items")
+  runner.until_rejected(@current, @current_names, @needs, name => kept.charge(run(name)))
 }
 
 // `simd` keeps this from being inlined into the caller's loop, which would slow the other items.

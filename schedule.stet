@@ -41,8 +41,10 @@ pub inline fn Schedule.advance(edit self) -> Bool {
   false
 }
 
-// `simd` keeps this from being inlined into the caller's loop.
-simd fn Schedule.end_gap(edit self) -> Bool {
+// Moves on past the items that are already known not to be sampled, and returns how many they are.
+pub fn Schedule.skip_gap(edit self) -> Size { replace(edit @gap, 0) }
+
+inline fn Schedule.end_gap(edit self) -> Bool {
   is_sampled = @gap_ends_in_sample
   if @single_draws == long_stream and u64(@one_in).is_power_of_two() {
     @take_gap_from_batch()
