@@ -90,6 +90,7 @@ pub type Chain<Name: Equal + Copy + Owned> {
   current_names: List<Name>,  // Looking each one up as an item runs would take 8% longer.
   options: Options,
   window: Window,
+  scratch: Sample,  // Each sample is gathered here, which saves allocating one.
   schedule: Schedule,
   budget: Budget?,
 
@@ -106,6 +107,7 @@ pub type Chain<Name: Equal + Copy + Owned> {
   claim @current_names.size == @current.size
   claim every at, test in @current { @current_names[at] == @tests[test] }
   claim @tests.all_distinct(name => name)
+  claim @scratch.bytes.size == @tests.size
   claim greedy.are_ancestors(@ancestors, @needs)
   claim @window.capacity == @options.window_size and @window.test_count == @tests.size
   claim every pub method {
@@ -163,12 +165,13 @@ pub spec fn Chain.is_over_budget(self) -> Bool {
     and 100 * figures.overhead > percent * figures.work
 }
 
-// Nothing has changed but the countdown to the next sample, and the figures.
+// Nothing has changed but the countdown to the next sample, the figures and the scratch space.
 spec fn Chain.has_learned_nothing(self, earlier: Chain<Name>) -> Bool {
   identical(self, Chain {
     ..earlier,
     schedule: @schedule,
     plain_items: @plain_items,
+    scratch: @scratch,
     budget: @budget,
   })
 }
@@ -261,6 +264,7 @@ pub fn Chain.new(
     ancestors,
     current_names: current.map(test => tests[test]),
     current,
+    scratch: Sample.new(tests.size),
     options,
     window,
     schedule: Schedule.new(options.sample_one_in, options.seed),
@@ -443,22 +447,28 @@ internal simd fn Chain.judge_sample<Name: Equal + Copy + Owned, E>(
   claim if succeeds { is_what_tests_said<Name>(result, @tests.size) }
   claim if fails { @has_learned_nothing(old self) } else { @has_recorded_item(old self) }
 
-  (passed, verdicts) = if edit @budget is some(kept) {
-    runner.all_runnable(@current, @current_names, @needs, name => kept.charge(run(name)))
+  passed = if edit @budget is some(kept) {
+    runner.all_runnable(
+      @current,
+      @current_names,
+      @needs,
+      edit @scratch,
+      name => kept.charge(run(name)),
+    )
   } else {
-    runner.all_runnable(@current, @current_names, @needs, run)
+    runner.all_runnable(@current, @current_names, @needs, edit @scratch, run)
   }
 
-  @record(verdicts)
+  @record()
   passed
 }
 
-fn Chain.record(edit self, verdicts: Sample) {
+fn Chain.record(edit self) {
   claim @window.samples()
-    == latest((old @window).samples() + [verdicts.verdicts()], @options.window_size)
+    == latest((old @window).samples() + [@scratch.verdicts()], @options.window_size)
   claim @sample_count == old @sample_count + 1 and @keeps_or_improves(old self)
 
-  @window.add(verdicts)
+  @window.add(@scratch)
   @sample_count += 1
   if @sample_count % @options.review_every == 0 or @sample_count == @options.quick_start {
     @review()

@@ -85,15 +85,17 @@ pub inline fn until_rejected<Name, E>(
 }
 
 // Runs every test whose prerequisites pass, even after a rejection. Returns whether they all
-// passed, and what each said.
+// passed, and leaves what each said in `sample`.
 pub inline fn all_runnable<Name, E>(
   order: [Size],
   names: [Name],
   needs: [List<Size>],
+  edit sample: Sample,
   run: fn(Name) -> Verdict fails E,
-) -> (Bool, Sample) fails E {
-  proved require is_allowed(order, needs)
+) -> Bool fails E {
+  proved require is_allowed(order, needs) and sample.bytes.size == needs.size
   require names.size == order.size
+  claim sample.bytes.size == needs.size
   claim asks_by_name(order, names)
   claim fails == ask<Name> failed _
   claim before ask<Name>(test) {
@@ -106,10 +108,11 @@ pub inline fn all_runnable<Name, E>(
     every ask<Name>(earlier) returned _ { earlier != test }
   }
 
-  claim if succeeds { is_record_of_item<Name>(result.1.verdicts(), needs) }
-  claim if succeeds { is_what_tests_said<Name>(result.0, needs.size) }
+  claim if succeeds { is_record_of_item<Name>(sample.verdicts(), needs) }
+  claim if succeeds { is_what_tests_said<Name>(result, needs.size) }
 
-  var sample = Sample.new(needs.size), passed = true
+  sample.clear()
+  var passed = true
   for at, test in order {
     invariant every ask<Name>(asked) returned verdict {
       asked < needs.size and order[..at].has(asked) and sample.verdict(asked) == verdict
@@ -145,5 +148,5 @@ pub inline fn all_runnable<Name, E>(
     }
   }
 
-  (passed, sample)
+  passed
 }

@@ -48,6 +48,15 @@ pub fn Sample.new(test_count: Size) -> Sample {
   Sample { bytes: List.filled(test_count, stop_flag), high_costs: [] }
 }
 
+// Goes back to having every test skipped.
+pub inline fn Sample.clear(edit self) {
+  claim @bytes.size == old @bytes.size
+  claim every test in 0..@bytes.size { @verdict(test) == skipped }
+
+  @bytes.fill(stop_flag)
+  @high_costs.clear()
+}
+
 pub fn Sample.passed(self, test: Size) -> Bool { @bytes[test] < stop_flag }
 
 // Each test is set at most once.
