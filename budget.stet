@@ -42,10 +42,17 @@ pub fn Budget.begin_item(edit self) {
   @is_rejected = false
 }
 
-// Counts one of the latest item's verdicts, and hands it on. Each is counted as soon as it's given,
-// so none is lost if a later test fails.
-pub inline fn Budget.charge(edit self, verdict: Verdict) -> Verdict {
-  if @is_rejected { @figures.overhead += verdict.cost } else { @figures.work += verdict.cost }
-  @is_rejected = @is_rejected or not verdict.passed
-  verdict
+// Counts one of the latest item's verdicts, if there's a budget. Each is counted as soon as it's
+// given, so none is lost if a later test fails.
+pub inline fn charge(edit budget: Budget?, verdict: Verdict) {
+  claim budget?.percent == (old budget)?.percent
+
+  edit kept = budget else return
+  if kept.is_rejected {
+    kept.figures.overhead += verdict.cost
+  } else {
+    kept.figures.work += verdict.cost
+  }
+
+  kept.is_rejected = kept.is_rejected or not verdict.passed
 }

@@ -14,7 +14,7 @@ import bitset { BitSet }
 import ./budget { Budget }
 import ./greedy
 import ./precedence { is_allowed }
-import ./runner { ask, is_what_tests_said }
+import ./runner { all_pass, ask, is_what_tests_said }
 import ./sample { Sample }
 import ./schedule { Schedule }
 import ./sharing { find_relatives }
@@ -108,6 +108,8 @@ pub type Chain<Name: Equal + Copy + Owned> {
   claim every at, test in @current { @current_names[at] == @tests[test] }
   claim @tests.all_distinct(name => name)
   claim @scratch.bytes.size == @tests.size
+  claim @budget?.percent == @options.budget_percent
+  claim @plain_items == 0 or (@budget is none and @sample_count >= @options.quick_start)
   claim greedy.are_ancestors(@ancestors, @needs)
   claim @window.capacity == @options.window_size and @window.test_count == @tests.size
   claim every pub method {
@@ -321,12 +323,13 @@ pub inline fn Chain.passes<Name: Equal + Copy + Owned, E>(
 ) -> Bool fails E {
   claim asks_by_name(old @tests) and fails == ask<Name> failed _
   claim if succeeds { is_what_tests_said<Name>(result, @tests.size) }
+  claim (succeeds and result) == all_pass(@tests, run)
   claim never uses ask except [Chain.judge]
   claim Chain.judge.calls.size <= 1
   claim before Chain<Name>.judge(_, route) { (route is :sampled) == (old self).samples_item() }
 
   route = @admit()
-  @judge(route, run)
+  @judge(route, () => none, run)
 }
 
 // Like `passes`, but a test's cost is the time that it takes, in microseconds. Pass
@@ -339,17 +342,13 @@ pub inline fn Chain.passes_timed<Name: Equal + Copy + Owned, E>(
 ) -> Bool fails E {
   claim asks_by_name(old @tests) and fails == ask<Name> failed _
   claim if succeeds { is_what_tests_said<Name>(result, @tests.size) }
+  claim (succeeds and result) == @tests.all(name => run(name) catch _ { false })
   claim never uses ask except [Chain.judge]
   claim Chain.judge.calls.size <= 1
   claim before Chain<Name>.judge(_, route) { (route is :sampled) == (old self).samples_item() }
 
   route = @admit()
-  @judge(route, name => {
-    if route is :plain { return Verdict { passed: run(name), cost: 0 } }
-    start = now()
-    passed = run(name)
-    Verdict { passed, cost: (now() - start).micros() }
-  })
+  @judge(route, () => now(), name => Verdict { passed: run(name), cost: 0 })
 }
 
 // Gives the same answer as `passes`, but always samples the item: every test whose prerequisites
@@ -360,12 +359,13 @@ pub fn Chain.sample<Name: Equal + Copy + Owned, E>(
 ) -> Bool fails E {
   claim asks_by_name(old @tests) and fails == ask<Name> failed _
   claim if succeeds { is_what_tests_said<Name>(result, @tests.size) }
+  claim (succeeds and result) == all_pass(@tests, run)
   claim if succeeds { @has_recorded_item(old self) }
   claim never uses ask except [Chain.judge]
   claim Chain.judge.calls.size <= 1
 
   if edit @budget is some(kept) { kept.begin_item() }
-  @judge(:sampled, run)
+  @judge(:sampled, () => none, run)
 }
 
 // How an item is run. One that's `charged` isn't sampled, but counts toward a budget.
@@ -373,6 +373,9 @@ type Route = plain | charged | sampled
 
 // Moves on by one item. Most only count down, so they pay nothing for the options.
 inline fn Chain.admit(edit self) -> Route {
+  claim (result is :sampled) == (old self).samples_item()
+  claim @has_learned_nothing(old self)
+
   if @plain_items == 0 { return @choose_route() }
   @plain_items -= 1
   :plain
@@ -381,6 +384,9 @@ inline fn Chain.admit(edit self) -> Route {
 // Every item has its draw, so that neither the quick start nor the budget changes which of the
 // later ones are drawn. `simd` keeps this from being inlined into the caller's loop.
 simd fn Chain.choose_route(edit self) -> Route {
+  claim (result is :sampled) == (old self).samples_item()
+  claim @has_learned_nothing(old self)
+
   is_drawn = @schedule.advance()
   is_starting = @sample_count < @options.quick_start
   if edit @budget is some(kept) {
@@ -397,10 +403,12 @@ simd fn Chain.choose_route(edit self) -> Route {
 internal inline fn Chain.judge<Name: Equal + Copy + Owned, E>(
   edit self,
   route: Route,
+  now: fn() -> MonotonicTime?,
   run: fn(Name) -> Verdict fails E,
 ) -> Bool fails E {
   claim asks_by_name(old @tests) and fails == ask<Name> failed _
   claim if succeeds { is_what_tests_said<Name>(result, @tests.size) }
+  claim (succeeds and result) == all_pass(@tests, run)
 
   // A test only runs after its prerequisites have passed, and never runs twice.
   claim before ask<Name>(test) {
@@ -423,40 +431,40 @@ internal inline fn Chain.judge<Name: Equal + Copy + Owned, E>(
   claim @keeps_or_improves(old self)
 
   match route {
-    :plain => runner.until_rejected(@current, @current_names, @needs, run)
-    :charged => @judge_charged(run)
-    :sampled => @judge_sample(run)
+    :plain => {
+      var no_budget: Budget? = none  // Unlike the field, this needn't be tested as the item runs.
+      runner.until_rejected(@current, @current_names, @needs, edit no_budget, () => none, run)
+    }
+    :charged => @judge_charged(now, run)
+    :sampled => @judge_sample(now, run)
   }
 }
 
 // `simd` keeps this from being inlined into the caller's loop, which would slow the plain items.
 internal simd fn Chain.judge_charged<Name: Equal + Copy + Owned, E>(
   edit self,
+  now: fn() -> MonotonicTime?,
   run: fn(Name) -> Verdict fails E,
 ) -> Bool fails E {
-  edit kept = @budget else panic("only a chain with a budget charges its items")
-  runner.until_rejected(@current, @current_names, @needs, name => kept.charge(run(name)))
+  runner.until_rejected(@current, @current_names, @needs, edit @budget, now, run)
 }
 
 // `simd` keeps this from being inlined into the caller's loop, which would slow the other items.
 internal simd fn Chain.judge_sample<Name: Equal + Copy + Owned, E>(
   edit self,
+  now: fn() -> MonotonicTime?,
   run: fn(Name) -> Verdict fails E,
 ) -> Bool fails E {
   claim asks_by_name(old @tests) and fails == ask<Name> failed _
   claim if succeeds { is_what_tests_said<Name>(result, @tests.size) }
+  claim (succeeds and result) == all_pass(@tests, run)
   claim if fails { @has_learned_nothing(old self) } else { @has_recorded_item(old self) }
 
-  passed = if edit @budget is some(kept) {
-    runner.all_runnable(
-      @current,
-      @current_names,
-      @needs,
-      edit @scratch,
-      name => kept.charge(run(name)),
-    )
+  passed = if @budget is none {
+    var no_budget: Budget? = none  // As in `judge`, this saves a test for each verdict.
+    runner.all_runnable(@current, @current_names, @needs, edit @scratch, edit no_budget, now, run)
   } else {
-    runner.all_runnable(@current, @current_names, @needs, edit @scratch, run)
+    runner.all_runnable(@current, @current_names, @needs, edit @scratch, edit @budget, now, run)
   }
 
   @record()

@@ -1,4 +1,5 @@
 // This file is only here for its proofs. It has no "pub module" line, so users can't import it.
+import ./budget { charge }
 import ./filterorder { Chain, Options, Prerequisite, Verdict }
 import ./precedence { is_allowed }
 import ./runner
@@ -16,38 +17,15 @@ spec fn Item.passes(self, name: Int) -> Bool {
   @verdicts.get(name) is some(verdict) and verdict.passed
 }
 
-// Each test that ran said what the table does. Only the code that hands the closure on can show
-// this, so the proofs below unfold it.
-spec fn follows_table(item: Item) -> Bool {
-  (every runner.ask<Int>(_, name) returned verdict { verdict.passed == item.passes(name) })
-    and every runner.ask<Int>(_, name) failed _ { not item.passes(name) }
-}
-
-// And it cost what the table says, so that's what a sample records.
-spec fn costs_follow_table(item: Item) -> Bool {
-  every runner.ask<Int>(_, name) returned verdict {
-    item.verdicts.get(name) is some(listed) and verdict.cost == listed.cost
-  }
-}
-
 // The user's function runs once for each `ask`, so the claims on those count all of its runs.
 spec fn runs_only_when_asked() -> Bool { Item.verdict.calls.size == runner.ask.calls.size }
 
-// The last claim's right side doesn't mention the order, the window or whether the item is sampled.
-// The others lead up to it.
+// The last claim's right side doesn't mention the order, the window, the options or whether the
+// item is sampled. An `ask` returns the verdict that it charges, so the rule before it says that
+// the samples and the figures have the costs that the tests gave.
 pub fn passes_if_every_test_does(edit chain: Chain<Int>, item: Item) -> Bool {
-  claim follows_table(item) and costs_follow_table(item) and runs_only_when_asked() by {
-    unfold Chain.passes
-    unfold Chain.judge
-    unfold Chain.judge_sample
-    unfold runner.all_runnable
-    unfold runner.until_rejected
-  }
-
-  claim every runner.ask<Int>(test) returned verdict {
-    test < (old chain.tests).size and verdict.passed == item.passes((old chain.tests)[test])
-  }
-
+  claim runs_only_when_asked()
+  claim before charge(_, verdict) { last Item.verdict returned verdict }
   claim (succeeds and result) == (old chain.tests).all(name => item.passes(name))
 
   chain.passes(name => item.verdict(name))
@@ -55,16 +33,9 @@ pub fn passes_if_every_test_does(edit chain: Chain<Int>, item: Item) -> Bool {
 
 // The same goes for timed tests, however long they take.
 pub fn passes_timed_if_every_test_does(edit chain: Chain<Int>, item: Item) -> Bool {
-  claim follows_table(item) and runs_only_when_asked() by {
-    unfold Chain.passes_timed
-    unfold Chain.judge
-    unfold Chain.judge_sample
-    unfold runner.all_runnable
-    unfold runner.until_rejected
-  }
-
-  claim every runner.ask<Int>(test) returned verdict {
-    test < (old chain.tests).size and verdict.passed == item.passes((old chain.tests)[test])
+  claim runs_only_when_asked()
+  claim before charge(_, verdict) {
+    last Item.verdict returned given and given.passed == verdict.passed
   }
 
   claim (succeeds and result) == (old chain.tests).all(name => item.passes(name))
@@ -74,17 +45,8 @@ pub fn passes_timed_if_every_test_does(edit chain: Chain<Int>, item: Item) -> Bo
 
 // And for an item that the user chooses to sample.
 pub fn sample_passes_if_every_test_does(edit chain: Chain<Int>, item: Item) -> Bool {
-  claim follows_table(item) and costs_follow_table(item) and runs_only_when_asked() by {
-    unfold Chain.sample
-    unfold Chain.judge
-    unfold Chain.judge_sample
-    unfold runner.all_runnable
-  }
-
-  claim every runner.ask<Int>(test) returned verdict {
-    test < (old chain.tests).size and verdict.passed == item.passes((old chain.tests)[test])
-  }
-
+  claim runs_only_when_asked()
+  claim before charge(_, verdict) { last Item.verdict returned verdict }
   claim (succeeds and result) == (old chain.tests).all(name => item.passes(name))
 
   chain.sample(name => item.verdict(name))

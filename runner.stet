@@ -1,13 +1,26 @@
 // Runs the user's tests on one item.
 
+import ./budget { Budget, charge }
 import ./precedence { is_allowed }
 import ./sample { Sample, Verdict, is_blocked, skipped }
 
 // Every test is run through here, so that claims can say when one may run. `_test` is its position
-// in the user's list, and is only there for them.
-pub inline fn ask<Name, E>(_test: Size, name: Name, run: fn(Name) -> Verdict fails E) -> Verdict
-    fails E {
-  run(name)
+// in the user's list, and is only there for them. If `now` gives a time, the test's cost is how
+// long it took.
+pub inline fn ask<Name, E>(
+  _test: Size,
+  name: Name,
+  edit budget: Budget?,
+  now: fn() -> MonotonicTime?,
+  run: fn(Name) -> Verdict fails E,
+) -> Verdict fails E {
+  claim if succeeds { charge(verdict: result) called }
+
+  start = now()
+  var verdict = run(name)
+  if start is some(before) and now() is some(after) { verdict.cost = (after - before).micros() }
+  charge(edit budget, verdict)
+  verdict
 }
 
 spec fn asks_by_name<Name>(order: [Size], names: [Name]) -> Bool {
@@ -29,6 +42,11 @@ pub spec fn is_what_tests_said<Name>(passed: Bool, test_count: Size) -> Bool {
     })
 }
 
+// A claim that uses this only covers tests that have no side effects. A failure isn't a pass.
+pub spec fn all_pass<Name, E>(names: [Name], run: fn(Name) -> Verdict fails E) -> Bool {
+  names.all(name => run(name).passed catch _ { false })
+}
+
 // The sample has what each test said. It only skips a test if a prerequisite didn't pass.
 pub spec fn is_record_of_item<Name>(sample: [Verdict], needs: [List<Size>]) -> Bool {
   sample.size == needs.size
@@ -45,11 +63,13 @@ pub inline fn until_rejected<Name, E>(
   order: [Size],
   names: [Name],
   needs: [List<Size>],
+  edit budget: Budget?,
+  now: fn() -> MonotonicTime?,
   run: fn(Name) -> Verdict fails E,
 ) -> Bool fails E {
   proved require is_allowed(order, needs)
   require names.size == order.size
-  claim asks_by_name(order, names)
+  claim asks_by_name(order, names) and budget?.percent == (old budget)?.percent
   claim fails == ask<Name> failed _
   claim before ask<Name>(test) {
     every needed in needs[test] {
@@ -64,12 +84,14 @@ pub inline fn until_rejected<Name, E>(
   }
 
   claim if succeeds { is_what_tests_said<Name>(result, needs.size) }
+  claim (succeeds and result) == all_pass(names, run)
 
   if names.is_empty() { return true }
 
   // Each name is read one test early, so it's at hand when a verdict was mispredicted.
   var name: read Name = names[0]
   for at in 1..names.size {
+    invariant budget?.percent == (old budget)?.percent
     invariant identical(name, names[at - 1])  // That's the test which this pass runs.
     invariant every ask<Name>(asked) returned _ { order[..at - 1].has(asked) }
     invariant every done in order[..at - 1] {
@@ -77,11 +99,11 @@ pub inline fn until_rejected<Name, E>(
     }
 
     next = names[at]
-    if not ask(order[at - 1], name, run).passed { return false }
+    if not ask(order[at - 1], name, edit budget, now, run).passed { return false }
     name = next
   }
 
-  ask(order[order.size - 1], name, run).passed
+  ask(order[order.size - 1], name, edit budget, now, run).passed
 }
 
 // Runs every test whose prerequisites pass, even after a rejection. Returns whether they all
@@ -91,12 +113,14 @@ pub inline fn all_runnable<Name, E>(
   names: [Name],
   needs: [List<Size>],
   edit sample: Sample,
+  edit budget: Budget?,
+  now: fn() -> MonotonicTime?,
   run: fn(Name) -> Verdict fails E,
 ) -> Bool fails E {
   proved require is_allowed(order, needs) and sample.bytes.size == needs.size
   require names.size == order.size
   claim sample.bytes.size == needs.size
-  claim asks_by_name(order, names)
+  claim asks_by_name(order, names) and budget?.percent == (old budget)?.percent
   claim fails == ask<Name> failed _
   claim before ask<Name>(test) {
     every needed in needs[test] {
@@ -110,10 +134,12 @@ pub inline fn all_runnable<Name, E>(
 
   claim if succeeds { is_record_of_item<Name>(sample.verdicts(), needs) }
   claim if succeeds { is_what_tests_said<Name>(result, needs.size) }
+  claim (succeeds and result) == all_pass(names, run)
 
   sample.clear()
   var passed = true
   for at, test in order {
+    invariant budget?.percent == (old budget)?.percent and sample.bytes.size == needs.size
     invariant every ask<Name>(asked) returned verdict {
       asked < needs.size and order[..at].has(asked) and sample.verdict(asked) == verdict
     }
@@ -142,7 +168,7 @@ pub inline fn all_runnable<Name, E>(
 
     if is_runnable {
       name = names[at]
-      verdict = ask(test, name, run)
+      verdict = ask(test, name, edit budget, now, run)
       sample.set(test, verdict)
       passed = passed & verdict.passed
     }
