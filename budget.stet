@@ -22,8 +22,34 @@ pub data Figures {
 pub type Budget {
   pub readonly percent: Percent,
   pub readonly figures: Figures = Figures {},
-  is_rejected: Bool = false,  // Whether a test has rejected the latest item.
+  pub readonly is_rejected: Bool = false,  // Whether a test has rejected the latest item.
 }
+
+// What an item's verdicts cost, up to and including its first rejection.
+pub spec fn work_of(verdicts: [Verdict]) -> Int {
+  claim 0 <= result <= cost_of(verdicts)
+  claim if verdicts.all(verdict => verdict.passed) { result == cost_of(verdicts) }
+
+  last = verdicts.last() else return 0
+  earlier = verdicts[..verdicts.size - 1]
+  work_of(earlier) + if earlier.all(verdict => verdict.passed) { last.cost } else { 0 }
+}
+
+pub spec fn cost_of(verdicts: [Verdict]) -> Int { verdicts.sum(verdict => verdict.cost) }
+
+// These are all of the verdicts that an item has had since it began, and nothing else has changed.
+pub spec fn has_charged(before: Budget?, after: Budget?, verdicts: [Verdict]) -> Bool {
+  start = before else return after is none
+  after is some(end)
+    and end.percent == start.percent
+    and end.figures.items == start.figures.items
+    and end.figures.held_back == start.figures.held_back
+    and end.figures.work == start.figures.work + work_of(verdicts)
+    and end.figures.overhead == start.figures.overhead + cost_of(verdicts) - work_of(verdicts)
+    and end.is_rejected == not verdicts.all(verdict => verdict.passed)
+}
+
+pub spec fn is_between_items(budget: Budget?) -> Bool { budget?.is_rejected != true }
 
 pub fn Budget.new(percent: Percent) -> Budget { Budget { percent } }
 
@@ -45,8 +71,6 @@ pub fn Budget.begin_item(edit self) {
 // Counts one of the latest item's verdicts, if there's a budget. Each is counted as soon as it's
 // given, so none is lost if a later test fails.
 pub inline fn charge(edit budget: Budget?, verdict: Verdict) {
-  claim budget?.percent == (old budget)?.percent
-
   edit kept = budget else return
   if kept.is_rejected {
     kept.figures.overhead += verdict.cost

@@ -11,10 +11,10 @@ pub module
 part proofs/setup
 
 import bitset { BitSet }
-import ./budget { Budget }
+import ./budget { Budget, cost_of, has_charged, is_between_items, work_of }
 import ./greedy
 import ./precedence { is_allowed }
-import ./runner { all_pass, ask, is_what_tests_said }
+import ./runner { all_pass, ask, is_what_tests_said, verdicts_given }
 import ./sample { Sample }
 import ./schedule { Schedule }
 import ./sharing { find_relatives }
@@ -161,10 +161,26 @@ spec fn Chain.would_sample(self) -> Bool {
 // And the chain wasn't over budget as it arrived.
 spec fn Chain.samples_item(self) -> Bool { @would_sample() and not @is_over_budget() }
 
+spec fn Chain.holds_item_back(self) -> Bool { @would_sample() and @is_over_budget() }
+
 pub spec fn Chain.is_over_budget(self) -> Bool {
   @options.budget_percent is some(percent)
     and @figures() is some(figures)
     and 100 * figures.overhead > percent * figures.work
+}
+
+// If there are figures, they've gained this call's item and exactly what its tests cost.
+spec fn Chain.has_counted_item(self, earlier: Chain<Name>, is_held_back: Bool) -> Bool {
+  verdicts = verdicts_given<Name>()
+  if earlier.figures() is some(before) {
+    @figures() is some(after)
+      and after.items == before.items + 1
+      and after.work == before.work + work_of(verdicts)
+      and after.work + after.overhead == before.work + before.overhead + cost_of(verdicts)
+      and after.held_back == before.held_back + Int(is_held_back)
+  } else {
+    @figures() is none
+  }
 }
 
 // Nothing has changed but the countdown to the next sample, the figures and the scratch space.
@@ -230,6 +246,8 @@ pub fn Chain.new(
   claim if succeeds {
     result.window.samples().is_empty() and result.sample_count == 0
   }
+
+  claim if succeeds and options.budget_percent is not none { result.figures() == Figures {} }
 
   // It has the user's prerequisites, and no others.
   claim if succeeds {
@@ -311,7 +329,11 @@ pub fn Chain.order(self) -> List<Name> {
 }
 
 // Returns what the chain has spent so far, or none if it has no budget.
-pub fn Chain.figures(self) -> Figures? { @budget?.figures }
+pub fn Chain.figures(self) -> Figures? {
+  claim (result is none) == (@options.budget_percent is none)
+
+  @budget?.figures
+}
 
 // Returns whether one item passes every test. `run` applies the named test to that item. If it
 // fails, so does this call.
@@ -327,6 +349,8 @@ pub inline fn Chain.passes<Name: Equal + Copy + Owned, E>(
   claim never uses ask except [Chain.judge]
   claim Chain.judge.calls.size <= 1
   claim before Chain<Name>.judge(_, route) { (route is :sampled) == (old self).samples_item() }
+  claim @has_counted_item(old self, (old self).holds_item_back())
+  claim if (old self).is_over_budget() { @figures()?.overhead == (old self).figures()?.overhead }
 
   route = @admit()
   @judge(route, () => none, run)
@@ -346,6 +370,8 @@ pub inline fn Chain.passes_timed<Name: Equal + Copy + Owned, E>(
   claim never uses ask except [Chain.judge]
   claim Chain.judge.calls.size <= 1
   claim before Chain<Name>.judge(_, route) { (route is :sampled) == (old self).samples_item() }
+  claim @has_counted_item(old self, (old self).holds_item_back())
+  claim if (old self).is_over_budget() { @figures()?.overhead == (old self).figures()?.overhead }
 
   route = @admit()
   @judge(route, () => now(), name => Verdict { passed: run(name), cost: 0 })
@@ -363,6 +389,7 @@ pub fn Chain.sample<Name: Equal + Copy + Owned, E>(
   claim if succeeds { @has_recorded_item(old self) }
   claim never uses ask except [Chain.judge]
   claim Chain.judge.calls.size <= 1
+  claim @has_counted_item(old self, false)
 
   if edit @budget is some(kept) { kept.begin_item() }
   @judge(:sampled, () => none, run)
@@ -373,9 +400,6 @@ type Route = plain | charged | sampled
 
 // Moves on by one item. Most only count down, so they pay nothing for the options.
 inline fn Chain.admit(edit self) -> Route {
-  claim (result is :sampled) == (old self).samples_item()
-  claim @has_learned_nothing(old self)
-
   if @plain_items == 0 { return @choose_route() }
   @plain_items -= 1
   :plain
@@ -384,9 +408,6 @@ inline fn Chain.admit(edit self) -> Route {
 // Every item has its draw, so that neither the quick start nor the budget changes which of the
 // later ones are drawn. `simd` keeps this from being inlined into the caller's loop.
 simd fn Chain.choose_route(edit self) -> Route {
-  claim (result is :sampled) == (old self).samples_item()
-  claim @has_learned_nothing(old self)
-
   is_drawn = @schedule.advance()
   is_starting = @sample_count < @options.quick_start
   if edit @budget is some(kept) {
@@ -406,6 +427,7 @@ internal inline fn Chain.judge<Name: Equal + Copy + Owned, E>(
   now: fn() -> MonotonicTime?,
   run: fn(Name) -> Verdict fails E,
 ) -> Bool fails E {
+  proved require is_between_items(@budget) and (route is not :plain or @budget is none)
   claim asks_by_name(old @tests) and fails == ask<Name> failed _
   claim if succeeds { is_what_tests_said<Name>(result, @tests.size) }
   claim (succeeds and result) == all_pass(@tests, run)
@@ -429,7 +451,10 @@ internal inline fn Chain.judge<Name: Equal + Copy + Owned, E>(
   claim if fails or route is not :sampled { @has_learned_nothing(old self) }
   claim if succeeds and route is :sampled { @has_recorded_item(old self) }
   claim @keeps_or_improves(old self)
+  claim has_charged(old @budget, @budget, verdicts_given<Name>())
+  claim route is :sampled or @figures()?.overhead == (old self).figures()?.overhead
 
+  prove all_pass(@current_names, run) == all_pass(@tests, run)
   match route {
     :plain => {
       var no_budget: Budget? = none  // Unlike the field, this needn't be tested as the item runs.
@@ -446,6 +471,8 @@ internal simd fn Chain.judge_charged<Name: Equal + Copy + Owned, E>(
   now: fn() -> MonotonicTime?,
   run: fn(Name) -> Verdict fails E,
 ) -> Bool fails E {
+  proved require is_between_items(@budget)
+
   runner.until_rejected(@current, @current_names, @needs, edit @budget, now, run)
 }
 
@@ -455,10 +482,12 @@ internal simd fn Chain.judge_sample<Name: Equal + Copy + Owned, E>(
   now: fn() -> MonotonicTime?,
   run: fn(Name) -> Verdict fails E,
 ) -> Bool fails E {
+  proved require is_between_items(@budget)
   claim asks_by_name(old @tests) and fails == ask<Name> failed _
   claim if succeeds { is_what_tests_said<Name>(result, @tests.size) }
-  claim (succeeds and result) == all_pass(@tests, run)
+  claim (succeeds and result) == all_pass(old @current_names, run)
   claim if fails { @has_learned_nothing(old self) } else { @has_recorded_item(old self) }
+  claim has_charged(old @budget, @budget, verdicts_given<Name>())
 
   passed = if @budget is none {
     var no_budget: Budget? = none  // As in `judge`, this saves a test for each verdict.

@@ -1,6 +1,6 @@
 // This file is only here for its proofs. It has no "pub module" line, so users can't import it.
 import ./budget { charge }
-import ./filterorder { Chain, Options, Prerequisite, Verdict }
+import ./filterorder { Chain, Figures, Options, Prerequisite, Verdict }
 import ./precedence { is_allowed }
 import ./runner
 import ./sample { is_blocked }
@@ -81,6 +81,46 @@ pub fn order_after(
   }
 
   chain.order()
+}
+
+// Unless samples are requested, overhead never exceeds the budget by more than one item's. This
+// returns the figures after any stream, and the overhead of the latest item that had some.
+pub fn figures_after(
+  tests: [Int],
+  prerequisites: [Prerequisite<Int>],
+  options: Options,
+  calls: [Call],
+) -> (Figures, i128) {
+  require options.budget_percent is not none
+  claim if succeeds { is_within_budget(result.0, result.1, options) }
+  claim if succeeds { result.0.items == calls.size }
+
+  var chain = Chain.new(tests, prerequisites, options), one_item: i128 = 0
+  for done, call in calls {
+    invariant is_within_budget(figures_of(chain), one_item, options)
+    invariant figures_of(chain).items == done
+
+    before = figures_of(chain).overhead
+    _ = match call {
+      :costed(item) => chain.passes(name => item.verdict(name))
+      :timed(item) => chain.passes_timed(() => Clock.monotonic(), name => item.verdict(name).passed)
+    } catch _ {
+      false
+    }
+
+    if figures_of(chain).overhead != before { one_item = figures_of(chain).overhead - before }
+  }
+
+  (figures_of(chain), one_item)
+}
+
+pub type Call = costed(Item) | timed(Item)
+
+fn figures_of(chain: Chain<Int>) -> Figures { chain.figures() else panic("there's a budget") }
+
+spec fn is_within_budget(figures: Figures, one_item: i128, options: Options) -> Bool {
+  options.budget_percent is some(percent)
+    and 100 * (figures.overhead - one_item) <= percent * figures.work
 }
 
 // A sample says what each test would say about the item, apart from the tests that couldn't run.

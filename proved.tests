@@ -17,3 +17,19 @@ test "an item passes exactly when every test does, even if some of them fail" (s
     expect passed == (verdicts.size == tests.size and verdicts.all((_, verdict) => verdict.passed))
   }
 }
+
+test "a stream's overhead is within its budget, give or take one item" (seed: Int) {
+  var rng = random.new(seed)
+  percent = rng.between(0, 100)
+  options = Options { sample_one_in: 2, quick_start: 8, budget_percent: percent, seed }
+  calls = List.filled_by(60, _ => {
+    verdicts = Map.of([0, 1, 2], name => {
+      (name, Verdict { passed: rng.chance(0.6), cost: rng.below(1 << (4 * name)) })
+    })
+
+    if rng.chance(0.1) { Call.timed(Item { verdicts }) } else { Call.costed(Item { verdicts }) }
+  })
+
+  (figures, one_item) = figures_after([0, 1, 2], [], options, calls)
+  expect one_item < 16 + 256 and 100 * (figures.overhead - one_item) <= percent * figures.work
+}

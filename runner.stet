@@ -1,6 +1,6 @@
 // Runs the user's tests on one item.
 
-import ./budget { Budget, charge }
+import ./budget { Budget, charge, has_charged, is_between_items }
 import ./precedence { is_allowed }
 import ./sample { Sample, Verdict, is_blocked, skipped }
 
@@ -33,6 +33,9 @@ spec fn is_named<Name>(order: [Size], names: [Name], test: Size, name: Name) -> 
     listed == test and at < names.size and identical(name, names[at])
   }
 }
+
+// The item's verdicts, in the order that they were given. A test that failed has none.
+pub spec fn verdicts_given<Name>() -> [Verdict] { ask<Name>.calls.filter_map(call => call.result) }
 
 // An item passes only if every test ran and passed it, and is rejected only if one rejected it.
 pub spec fn is_what_tests_said<Name>(passed: Bool, test_count: Size) -> Bool {
@@ -67,9 +70,11 @@ pub inline fn until_rejected<Name, E>(
   now: fn() -> MonotonicTime?,
   run: fn(Name) -> Verdict fails E,
 ) -> Bool fails E {
-  proved require is_allowed(order, needs)
+  proved require is_allowed(order, needs) and is_between_items(budget)
   require names.size == order.size
-  claim asks_by_name(order, names) and budget?.percent == (old budget)?.percent
+  claim asks_by_name(order, names)
+  claim budget?.percent == (old budget)?.percent
+  claim has_charged(old budget, budget, verdicts_given<Name>())
   claim fails == ask<Name> failed _
   claim before ask<Name>(test) {
     every needed in needs[test] {
@@ -85,13 +90,16 @@ pub inline fn until_rejected<Name, E>(
 
   claim if succeeds { is_what_tests_said<Name>(result, needs.size) }
   claim (succeeds and result) == all_pass(names, run)
+  claim budget?.figures.overhead == (old budget)?.figures.overhead
 
   if names.is_empty() { return true }
 
   // Each name is read one test early, so it's at hand when a verdict was mispredicted.
   var name: read Name = names[0]
   for at in 1..names.size {
-    invariant budget?.percent == (old budget)?.percent
+    invariant is_between_items(budget)
+      and budget?.figures.overhead == (old budget)?.figures.overhead
+    invariant has_charged(old budget, budget, verdicts_given<Name>())
     invariant identical(name, names[at - 1])  // That's the test which this pass runs.
     invariant every ask<Name>(asked) returned _ { order[..at - 1].has(asked) }
     invariant every done in order[..at - 1] {
@@ -118,9 +126,12 @@ pub inline fn all_runnable<Name, E>(
   run: fn(Name) -> Verdict fails E,
 ) -> Bool fails E {
   proved require is_allowed(order, needs) and sample.bytes.size == needs.size
+  proved require is_between_items(budget)
   require names.size == order.size
   claim sample.bytes.size == needs.size
-  claim asks_by_name(order, names) and budget?.percent == (old budget)?.percent
+  claim asks_by_name(order, names)
+  claim budget?.percent == (old budget)?.percent
+  claim has_charged(old budget, budget, verdicts_given<Name>())
   claim fails == ask<Name> failed _
   claim before ask<Name>(test) {
     every needed in needs[test] {
@@ -139,7 +150,8 @@ pub inline fn all_runnable<Name, E>(
   sample.clear()
   var passed = true
   for at, test in order {
-    invariant budget?.percent == (old budget)?.percent and sample.bytes.size == needs.size
+    invariant sample.bytes.size == needs.size
+    invariant has_charged(old budget, budget, verdicts_given<Name>())
     invariant every ask<Name>(asked) returned verdict {
       asked < needs.size and order[..at].has(asked) and sample.verdict(asked) == verdict
     }
