@@ -64,7 +64,30 @@ fn review_parser(test_count: Size) {
   Console.print("{test_count} tests, half behind one parser, one review: {took}")
 }
 
+// Every test has the largest cost, and the first rejects every item.
+fn spend(test_count: Size, item_count: Int) {
+  tests = List.filled_by(test_count, test => Int(test))
+  options = Options { sample_one_in: 1, quick_start: 32, budget_percent: 99 }
+  var chain = Chain.new(tests, [], options)
+  start = Clock.monotonic()
+  for _ in 0..item_count {
+    _ = chain.passes(test => Verdict { passed: test != 0, cost: Int.max_value() })
+  }
+
+  figures = chain.figures() else panic("there's a budget")
+  one_sample = i128(Int.max_value()) * (test_count - 1)
+  if figures.work != i128(Int.max_value()) * item_count
+      or figures.overhead != one_sample * chain.sample_count
+      or figures.held_back != item_count - chain.sample_count
+      or (100 * figures.overhead - 99 * figures.work).abs() > 100 * one_sample {
+    panic("the figures are {figures}")
+  }
+
+  Console.print("{test_count} tests, a budget, {item_count} items: {Clock.monotonic() - start}")
+}
+
 fn main() {
+  spend(1000, 2_000_000)
   review_line(2000)
   review_parser(300)
   run(10, 10_000_000, false)

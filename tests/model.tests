@@ -1,5 +1,5 @@
 // Checks the package from outside, against a model that's written from SPEC.md.
-import filterorder { Chain, Options, Prerequisite, Verdict }
+import filterorder { Chain, Options, Percent, Prerequisite, Verdict }
 import random
 import ./stopwatch { FakeStopwatch, Stopwatch }
 
@@ -107,11 +107,18 @@ fn random_options(edit rng: random.Rng, seed: Int) -> Options {
   }
 }
 
+// The same, with a quick start and usually a budget.
+fn with_sampling_options(edit rng: random.Rng, options: Options) -> Options {
+  budget_percent = Percent.of(rng.between(-30, 100))
+  Options { ..options, quick_start: rng.below(20), budget_percent }
+}
+
 test "every rule holds on a stream that keeps changing" (seed: Int) {
   var rng = random.new(seed), tests = List.filled_by(rng.between(1, 7), test => Int(test))
   rng.shuffle(edit tests)
   rules = random_rules(edit rng, tests.size)
-  options = random_options(edit rng, seed)
+  var options = random_options(edit rng, seed)
+  if each(false, true) { options = with_sampling_options(edit rng, options) }
   var chain = Chain.new(tests, rules, options), window = List<Item>()
   var habits = List<Habit>(), switches = 0
   for at in 0..100 {
@@ -138,7 +145,9 @@ test "every rule holds on a stream that keeps changing" (seed: Int) {
       old_cost = cost_of(before, window.last_items(options.window_size))
       saving = old_cost - cost_of(after, window.last_items(options.window_size))
       expect saving > 0 and 100 * saving >= options.min_saving_percent * old_cost
-      expect is_sampled and chain.sample_count % options.review_every == 0
+      expect is_sampled
+      expect chain.sample_count % options.review_every == 0
+        or chain.sample_count == options.quick_start
     }
   }
 
@@ -154,7 +163,8 @@ test "timed tests run just as they would if they reported their times as costs" 
   var rng = random.new(seed), tests = List.filled_by(rng.between(1, 7), test => Int(test))
   rng.shuffle(edit tests)
   rules = random_rules(edit rng, tests.size)
-  options = random_options(edit rng, seed)
+  var options = random_options(edit rng, seed)
+  if each(false, true) { options = with_sampling_options(edit rng, options) }
   var costed = Chain.new(tests, rules, options)
   var timed = Chain<Text>.new(
     tests.map(test => "{test}"),
@@ -182,8 +192,8 @@ test "timed tests run just as they would if they reported their times as costs" 
       name => {
         test = name.to_int() else panic("each name is a number")
         timed_ran.push(test)
-        if test == breaks { fail Broken {} }
         Stopwatch.advance(item[test].cost * 1us)
+        if test == breaks { fail Broken {} }
         item[test].passed
       },
     ) catch _ {
@@ -193,6 +203,7 @@ test "timed tests run just as they would if they reported their times as costs" 
     expect timed_passed == costed_passed and timed_ran == costed_ran
     expect timed.order() == costed.order().map(test => "{test}")
     expect timed.sample_count == costed.sample_count and timed.switch_count == costed.switch_count
+    expect timed.figures() == costed.figures()
   }
 }
 

@@ -138,6 +138,19 @@ test "the default options" {
   compare_stream(edit rng, 12, 20_000, Options {})
 }
 
+test "a budget and a quick start at the ends of their ranges" {
+  set_time_limit(120s)
+  options = Options {
+    sample_one_in: each(1, 4, Int.max_value()),
+    review_every: each(1, Int.max_value()),
+    quick_start: each(0, 1, Int.max_value()),
+    budget_percent: each(none, 0, 100),
+  }
+
+  var rng = random.new(options.quick_start)
+  compare_stream(edit rng, each(0, 1, 5), 80, options)
+}
+
 // No proof says that a stream never panics, and a caller may pass the largest of each option.
 test "options at the ends of their ranges" {
   set_time_limit(120s)

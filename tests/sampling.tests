@@ -85,6 +85,22 @@ test "past the quick start, a seed samples the items that it would without one" 
   expect sampled_items(edit quick, 60_000) == List.filled_by(300, at => at + 1) + later
 }
 
+test "without a budget, the clock is only read for the quick start's samples" {
+  options = Options { sample_one_in: seldom, quick_start: 3 }
+  var chain = Chain<Test>.new([:screen, :dear], [], options), readings = 0
+  for _ in 0..20 {
+    _ = chain.passes_timed(
+      () => {
+        readings += 1
+        Stopwatch.now()
+      },
+      test => test.verdict().passed,
+    )
+  }
+
+  expect readings == 3 * 2 * 2
+}
+
 test "a quick start can be any number from 0 up" {
   expect SampleCount.of(-1) is none and SampleCount.of(0) == 0
   options = Options { sample_one_in: seldom, quick_start: Int.max_value() }
@@ -191,6 +207,26 @@ test "case 8: the same options suit a dear test and a short run" {
   seed = each(0..5)
   expect spent_on([(1, 0.99), (3, 0.9), (10_000, 0.3)], 100_000, seed) < 18 * 100_000
   expect spent_on([(200, 0.05), (12, 0.5), (10, 0.8)], 1500, seed) < 80 * 1500
+}
+
+test "a budget only takes samples away, and moves none" {
+  set_time_limit(120s)
+  options = Options { sample_one_in: 64, seed: 3 }
+  var usual = Chain<Test>.new([:screen, :dear], [], options)
+  var tight = Chain<Test>.new([:screen, :dear], [], Options { ..options, budget_percent: 5 })
+  (drawn, sampled) = (sampled_items(edit usual, 60_000), sampled_items(edit tight, 60_000))
+  expect sampled.size == 300 and sampled.all(item => drawn.has(item))
+  expect tight.figures()?.held_back == drawn.size - sampled.size
+}
+
+test "budget that isn't spent is kept for later" {
+  var chain = Chain<Test>.new([:screen, :dear], [], half)
+  for _ in 0..100 {
+    _ = chain.passes(test => Verdict { passed: true, cost: test.cost })
+  }
+
+  // Those earned 5,500, and each of the next spends 100 and earns 5.
+  expect sampled_items(edit chain, 59).size == 58
 }
 
 test "a budget is a percentage from 0 to 100" {
