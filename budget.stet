@@ -49,6 +49,7 @@ pub spec fn has_charged(before: Budget?, after: Budget?, verdicts: [Verdict]) ->
     and end.is_rejected == not verdicts.all(verdict => verdict.passed)
 }
 
+// The latest item's rejection has been forgotten, so the next verdict counts as work.
 pub spec fn is_between_items(budget: Budget?) -> Bool { budget?.is_rejected != true }
 
 pub fn Budget.new(percent: Percent) -> Budget { Budget { percent } }

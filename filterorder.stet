@@ -158,12 +158,11 @@ spec fn Chain.would_sample(self) -> Bool {
   Schedule.advance returned true or @sample_count < @options.quick_start
 }
 
-// And the chain wasn't over budget as it arrived.
+// Such an item is sampled, or else held back if the chain is over budget as it arrives.
 spec fn Chain.samples_item(self) -> Bool { @would_sample() and not @is_over_budget() }
-
 spec fn Chain.holds_item_back(self) -> Bool { @would_sample() and @is_over_budget() }
 
-pub spec fn Chain.is_over_budget(self) -> Bool {
+spec fn Chain.is_over_budget(self) -> Bool {
   @options.budget_percent is some(percent)
     and @figures() is some(figures)
     and 100 * figures.overhead > percent * figures.work
@@ -421,7 +420,7 @@ simd fn Chain.choose_route(edit self) -> Route {
 
 // Every item comes through here. Each caller claims to call this once, and to run tests in no other
 // way, so that the rules below hold for the whole of the user's call.
-internal inline fn Chain.judge<Name: Equal + Copy + Owned, E>(
+inline fn Chain.judge<Name: Equal + Copy + Owned, E>(
   edit self,
   route: Route,
   now: fn() -> MonotonicTime?,
@@ -466,7 +465,7 @@ internal inline fn Chain.judge<Name: Equal + Copy + Owned, E>(
 }
 
 // `simd` keeps this from being inlined into the caller's loop, which would slow the plain items.
-internal simd fn Chain.judge_charged<Name: Equal + Copy + Owned, E>(
+simd fn Chain.judge_charged<Name: Equal + Copy + Owned, E>(
   edit self,
   now: fn() -> MonotonicTime?,
   run: fn(Name) -> Verdict fails E,
@@ -477,7 +476,7 @@ internal simd fn Chain.judge_charged<Name: Equal + Copy + Owned, E>(
 }
 
 // `simd` keeps this from being inlined into the caller's loop, which would slow the other items.
-internal simd fn Chain.judge_sample<Name: Equal + Copy + Owned, E>(
+simd fn Chain.judge_sample<Name: Equal + Copy + Owned, E>(
   edit self,
   now: fn() -> MonotonicTime?,
   run: fn(Name) -> Verdict fails E,
