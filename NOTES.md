@@ -14,7 +14,7 @@ None.
 8. Unless I request samples, overhead never exceeds the budget by more than the overhead of one item.
 9. Work and overhead always add up to exactly what my tests cost, even with the largest costs allowed.
 10. Neither a budget nor a quick start changes which items pass, or lets the order change without the saving that I asked for.
-11. A chain with no budget and no quick start pays nothing for either.
+11. A chain with no budget and no quick start behaves as if neither option existed, and is no slower.
 
 ## Other rules
 - The first order is the user's list, except that a test waits until its prerequisites are in.

@@ -42,9 +42,10 @@ demo/main.stet screens a day of comments whose abuse keeps changing, at under a 
 |-|-|
 | `Chain.new(tests, prerequisites, options)` | Starts a chain. A test's name can be a variant's case, a Text or a whole number. It fails on a duplicate name, an unknown name or a cycle. |
 | `passes(run)` | Says whether an item passes. `run` applies the named test, and returns its verdict and its cost, a whole number of 0 or more in any unit. |
-| `passes_timed(() => Clock.monotonic(), run)` | The same, but `run` returns a Bool and the cost is the time taken. Only sampled items read the clock. It counts microseconds, so for quicker tests give `passes` an estimate. It panics if your clock goes backward. |
-| `sample(run)` | Like `passes`, but always samples. Use it to train a chain on known items, or if you run most items yourself in `order()`. |
+| `passes_timed(() => Clock.monotonic(), run)` | The same, but `run` returns a Bool and the cost is the time taken. Only sampled items read the clock, unless there's a budget, when every test is timed. It counts microseconds, so for quicker tests give `passes` an estimate. It panics if your clock goes backward. |
+| `sample(run)` | Like `passes`, but always samples, even over budget. Use it to train a chain on known items, or if you run most items yourself in `order()`. |
 | `order()` | Returns the current order. |
+| `figures()` | Returns what the chain has spent, or none if it has no budget. |
 | `tests`, `sample_count`, `switch_count` | Your list, how many items were sampled, and how many times the order changed. |
 
 | Option | Default | Meaning |
@@ -54,10 +55,54 @@ demo/main.stet screens a day of comments whose abuse keeps changing, at under a 
 | `review_every` | 32 | How many samples come between reviews of the order. |
 | `min_saving_percent` | 5 | How much less a new order has to cost on the window. |
 | `seed` | 0 | Decides which items are sampled. |
+| `quick_start` | 0 | Every item is sampled until there have been this many samples, and then the order is reviewed. |
+| `budget_percent` | none | From 0 to 100. Sampling waits while its overhead is more than this much of the work. |
 
-With these, the first review comes after about 2,000 items, and the window spans about 16,000. For a few slow items, lower `sample_one_in` and `review_every`.
+With these, the first review comes after about 2,000 items, and the window spans about 16,000. For a few slow items, use a quick start, or lower `sample_one_in` and `review_every`.
 
 **Declare every prerequisite.** A test may be moved ahead of any other, and a sampled item goes on after a rejection. So if one test relies on another having passed, say so. If `run` fails, the call fails, so a test that can fail may do so on a sampled item that has already been rejected, or on one that another order would simply have rejected.
+
+## A budget and a quick start
+**Use a quick start when a run is short,** or when your list may be in a poor order and the first 2,000 items matter. With `quick_start: 32`, the first review comes after 32 items. Samples on request count toward it, and the usual reviews come when they would anyway.
+
+**Use a budget when some tests cost far more than others.** A sampled item runs the dear tests that the cheap ones exist to avoid. Without a budget, the chain below pays about 170 an item, where its order alone costs about 11. With one, it pays 13.
+
+```stet
+import local/filterorder { Chain, Options, Verdict }
+import random
+
+table Test | cost: Int | rejects: F64 {
+  quick    | 1         | 0.99
+  careful  | 3         | 0.9
+  dear     | 10_000    | 0.3
+}
+
+fn main() {
+  options = Options { budget_percent: 5, quick_start: 32 }
+  var chain = Chain<Test>.new(Test.all, [], options), rng = random.new(1)
+  for _ in 0..100_000 {
+    _ = chain.passes(test => Verdict { passed: not rng.chance(test.rejects), cost: test.cost })
+  }
+
+  if chain.figures() is some(figures) {
+    // Figures { items: 100000, work: 1212934, overhead: 70021, held_back: 99993 }
+    Console.print("{figures}")
+  }
+}
+```
+
+| Figure | What it counts, over the chain's whole life |
+|-|-|
+| `items` | The items that the chain has been given, by any call. |
+| `work` | What each item's tests cost, up to and including its first rejection. It's an i128. |
+| `overhead` | What the tests cost that ran after an item's first rejection. It's an i128 too. |
+| `held_back` | The items that weren't sampled because of the budget. |
+
+An item that would be sampled is held back if, as it arrives, overhead is more than that percentage of work. It then runs like any other, and isn't made up for. A sample that has begun is always finished, so overhead can exceed the budget by one item's, as it does above. Unspent budget carries forward. A call that fails still counts, apart from the test that failed.
+
+**A tight budget notices a change later,** since the window fills more slowly and reviews are further apart. The chain above could afford 7 samples in 100,000 items, so it's still in its quick start, which is why every other item counts as held back. It hasn't had a review yet. At 0%, sampling ends for good with the first overhead, except on request.
+
+Neither option shifts the random choice. Past the quick start, the chain would sample the items that the same seed samples without them.
 
 ## How it chooses
 A sampled item meets every test whose prerequisites pass. At a review, the first test is the one that rejects the most of the window for its cost. The second is chosen the same way from the samples that survive the first, and so on. A test is scored together with the prerequisites that it still waits for, so a parser that rejects nothing moves up if one of the tests that it unlocks is worth it. This is greedy, and needn't find the best order.
@@ -72,6 +117,8 @@ So checks that reject different items add up, those that reject the same items d
 
 ## Speed and memory
 bench/main.stet runs two streams whose tests take about 3 ns each. On one core of a recent Xeon, 100 million records through 12 tests take about 2.6 s, and 10 million through 200 about 1 s. Most of that is the tests themselves, and the branches on their verdicts. Samples and reviews are about an eighth of the first, and a quarter of the second.
+
+A chain with neither a budget nor a quick start is no slower for them, and nor is one whose quick start is over. A budget adds about 8 ns an item with six quick tests, and in `passes_timed` two readings of the clock for each test that runs.
 
 The window takes a byte for each test and sample while every cost is under 128, and another byte for each further 7 bits of the largest cost so far. So 200 tests take 50 KB. Reviews slow down in step with those bytes, so don't report costs in a finer unit than you need. Choosing the items to sample is quickest if `sample_one_in` is a power of two.
 
@@ -91,11 +138,14 @@ Shared tests that are behind one another each grow a group over the same tests. 
 - `Chain.new` accepts every list that has no repeated name, no unknown name and no cycle, and never panics. If it refuses a list, the fault that it names is really there. The chain has your prerequisites and no others.
 - A test is found to be shared exactly when two or more different tests declare it as a prerequisite. What a review then does with it is only tested.
 - Every order has each test exactly once, after its prerequisites. That covers the first order and each proposed one.
-- A test only runs on an item after its prerequisites have passed it, and never twice, even while sampling. In `passes` and `passes_timed`, an item that isn't drawn for sampling stops at its first rejection.
+- A test only runs on an item after its prerequisites have passed it, and never twice, even while sampling. In `passes` and `passes_timed`, an item that isn't sampled stops at its first rejection.
 - An item passes only if every test ran and passed it, and is rejected only if a test rejected it. A call only fails if a test did.
-- If the tests have no side effects, `passes`, `passes_timed` and `sample` pass an item exactly when all of the tests do, whatever the order and whether or not it's sampled.
+- If the tests have no side effects, `passes`, `passes_timed` and `sample` pass an item exactly when all of the tests do, whatever the order and the options, and whether or not it's sampled.
 - A sampled item's verdicts and costs become the window's newest sample, and the window holds exactly the latest `window_size` samples. A sample only skips a test if a prerequisite didn't pass. An item that isn't sampled, or a call that fails, leaves the window and the order alone.
 - The order only changes to one that costs less on that window, by at least `min_saving_percent`. An order's cost is what each sample would pay, up to and including its first rejection.
+- `passes` and `passes_timed` sample an item exactly when it's drawn or comes in the quick start, and the chain isn't over budget as it arrives. `sample` always does.
+- A chain has figures exactly when it has a budget. They start at 0, and each call adds exactly its item, its work, its overhead and whether it was held back, even if it fails. So work and overhead add up to the costs of the tests that gave a verdict.
+- Unless you request samples, overhead never exceeds the budget by more than the overhead of one item, the latest that had any.
 - Whatever a skipped test would have said, an order that keeps the prerequisites costs the same on the samples as on the real items.
 
 ### Where the proofs stop
@@ -106,10 +156,11 @@ Shared tests that are behind one another each grow a group over the same tests. 
 ### What's only tested
 These are tested against a model, a plain version of the whole chain and examples:
 - what the first order is, which order is proposed, including how a shared test's group grows, and that a worthwhile one is adopted at the next review
+- when reviews come, including the one that ends a quick start
 - that an item meets its tests in the sequence that `order()` shows, and `switch_count`
-- which items are sampled and how often
-- that the cost which `passes_timed` records is the time that the test took
+- which items are drawn and how often, and that neither a budget nor a quick start changes that
+- that the cost which `passes_timed` records and counts in the figures is the time that the test took, and when it reads the clock
 - how the time of a review grows
 
 ### What's checked at run time
-A negative cost or an option out of range panics where it's written, and `Cost.of`, `Count.of` and `Percent.of` check a number from outside. An index or a sum that isn't proved to fit is checked, and would panic sooner than give a wrong answer.
+A negative cost or an option out of range panics where it's written, and `Cost.of`, `Count.of`, `SampleCount.of` and `Percent.of` check a number from outside. An index or a sum that isn't proved to fit is checked, and would panic sooner than give a wrong answer.
