@@ -17,14 +17,15 @@ spec fn Item.passes(self, name: Int) -> Bool {
   @verdicts.get(name) is some(verdict) and verdict.passed
 }
 
-// The user's function runs once for each `ask`, so the claims on those count all of its runs.
-spec fn runs_only_when_asked() -> Bool { Item.verdict.calls.size == runner.ask.calls.size }
+// The user's function only runs once in each `ask`, so the claims on those count all of its runs.
+spec fn is_being_asked() -> Bool { runner.begin_test.calls.size == Item.verdict.calls.size + 1 }
 
 // The last claim's right side doesn't mention the order, the window, the options or whether the
 // item is sampled. An `ask` returns the verdict that it charges, so the rule before it says that
 // the samples and the figures have the costs that the tests gave.
 pub fn passes_if_every_test_does(edit chain: Chain<Int>, item: Item) -> Bool {
-  claim runs_only_when_asked()
+  claim before Item.verdict { is_being_asked() }
+  claim never uses runner.begin_test except [runner.ask]
   claim before charge(_, verdict) { last Item.verdict returned verdict }
   claim (succeeds and result) == (old chain.tests).all(name => item.passes(name))
 
@@ -33,7 +34,8 @@ pub fn passes_if_every_test_does(edit chain: Chain<Int>, item: Item) -> Bool {
 
 // The same goes for timed tests, however long they take.
 pub fn passes_timed_if_every_test_does(edit chain: Chain<Int>, item: Item) -> Bool {
-  claim runs_only_when_asked()
+  claim before Item.verdict { is_being_asked() }
+  claim never uses runner.begin_test except [runner.ask]
   claim before charge(_, verdict) {
     last Item.verdict returned given and given.passed == verdict.passed
   }
@@ -45,7 +47,8 @@ pub fn passes_timed_if_every_test_does(edit chain: Chain<Int>, item: Item) -> Bo
 
 // And for an item that the user chooses to sample.
 pub fn sample_passes_if_every_test_does(edit chain: Chain<Int>, item: Item) -> Bool {
-  claim runs_only_when_asked()
+  claim before Item.verdict { is_being_asked() }
+  claim never uses runner.begin_test except [runner.ask]
   claim before charge(_, verdict) { last Item.verdict returned verdict }
   claim (succeeds and result) == (old chain.tests).all(name => item.passes(name))
 

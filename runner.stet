@@ -14,14 +14,18 @@ pub inline fn ask<Name, E>(
   now: fn() -> MonotonicTime?,
   run: fn(Name) -> Verdict fails E,
 ) -> Verdict fails E {
+  claim begin_test.calls.size == 1
   claim if succeeds { charge(verdict: result) called }
 
-  start = now()
+  start = begin_test(now)
   var verdict = run(name)
   if start is some(before) and now() is some(after) { verdict.cost = (after - before).micros() }
   charge(edit budget, verdict)
   verdict
 }
+
+// A claim can't count an `ask` that's still running, so it counts these.
+inline fn begin_test(now: fn() -> MonotonicTime?) -> MonotonicTime? { now() }
 
 spec fn asks_by_name<Name>(order: [Size], names: [Name]) -> Bool {
   (every ask<Name>(test, name) returned _ { is_named(order, names, test, name) })
