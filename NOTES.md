@@ -1,7 +1,7 @@
 # Notes
 
 ## Open questions
-None.
+**Should an order that you hand over be taken even if it doesn't save enough on the window?** The ticket reads as if every valid list is taken. But rule 4 and SPEC.md only let the order change for a saving, the ticket doesn't lift that, and the order in its cases saves 6.25%. So rule 4 is kept: a valid list that saves too little isn't taken, and the call says that the order didn't change. That means a chain with no samples takes no order, and one worker's order is only taken by another whose own samples bear it out. To have it taken regardless, rule 4 and SPEC.md would have to apply to reviews alone.
 
 ## Rules that must always hold
 1. Every order has each of my tests exactly once.
@@ -15,6 +15,9 @@ None.
 9. Work and overhead always add up to exactly what my tests cost, even with the largest costs allowed.
 10. Neither a budget nor a quick start changes which items pass, or lets the order change without the saving that I asked for.
 11. A chain with no budget and no quick start behaves as if neither option existed, and is no slower.
+12. If my tests have no side effects, handing over an order never changes which items pass.
+13. Handing over an order leaves the chain exactly as it was if the list is refused, or if the call says that the order didn't change.
+14. A chain that's never handed an order behaves as if that call didn't exist, and is no slower.
 
 ## Other rules
 - The first order is the user's list, except that a test waits until its prerequisites are in.
@@ -41,5 +44,8 @@ None.
 - The *quick start* is a number of samples, 0 by default. Until the chain has taken that many, it would sample every item, subject to the budget. Samples on request count toward it, as do those that have left the window. A call that fails doesn't.
 - The sample that completes the quick start brings a review. So does every `review_every`th sample, counting from the first of all. If both fall on one sample, there's one review.
 - A review uses whatever the window holds, even if it isn't full. Switching doesn't empty it.
-- Names are compared with `==`, so NaN is never a repeat, and no prerequisite can name it.
+- An order that's handed over is judged at once, by rule 4, on whatever the window holds. If it's taken, that's one switch, and the next item meets the tests in that order. If it isn't, as the current order never is, that's no error, and it isn't kept for later.
+- A list that's handed over is refused if it has a name that isn't a test, repeats a test, leaves one out or puts one before a prerequisite, whatever it would save. The error gives one of its faults, and names the test, or both tests of a declared prerequisite. A prerequisite that isn't in the list counts as left out.
+- Handing over an order isn't an item, a sample or a review, runs no test and uses no draw. It only changes the order and the count of switches. Later reviews treat that order like any other.
+- Names are compared with `==`, so NaN is never a repeat, and neither a prerequisite nor a list that's handed over can name it.
 - A prerequisite may be declared twice. A test that's its own prerequisite is a cycle.
