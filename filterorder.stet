@@ -79,6 +79,24 @@ SetupError<Name: Shown + Copy> is Shown {
   }
 }
 
+// Why a list that was offered isn't an order of the chain's tests.
+pub type OrderError<Name> =
+  | unknown(Name)
+  | duplicate(Name)
+  | missing(Name)
+  | out_of_order(Prerequisite<Name>)  // The list has `then` before `first`.
+
+OrderError<Name: Shown + Copy> is Shown {
+  fn text(self) -> Text {
+    match self {
+      :unknown(name) => "the order names {name}, which isn't one of the tests"
+      :duplicate(name) => "the order repeats {name}"
+      :missing(name) => "the order leaves out {name}"
+      :out_of_order(rule) => "the order puts {rule.then} before its prerequisite {rule.first}"
+    }
+  }
+}
+
 // The tests that every item has to pass, and the order to run them in. A Name is usually a variant
 // with a case for each test, or a Text.
 pub type Chain<Name: Equal + Copy + Owned> {
@@ -116,7 +134,7 @@ pub type Chain<Name: Equal + Copy + Owned> {
     @tests == old @tests and @needs == old @needs and @options == old @options
   }
   claim every pub method { @keeps_or_improves(old self) }
-  claim every pub method {
+  claim every pub method except [offer_order] {
     (succeeds and @has_recorded_item(old self)) or @has_learned_nothing(old self)
   }
   claim every pub method {
@@ -327,6 +345,45 @@ pub fn Chain.order(self) -> List<Name> {
   @current.map(test => @tests[test])
 }
 
+// Switches to this order at once, and returns whether the order changed. Like one that a review
+// proposes, it has to save `min_saving_percent` on the window. Later reviews may replace it.
+pub fn Chain.offer_order(edit self, names: [Name]) -> Bool fails OrderError<Name> {
+  claim if fails or not result { identical(self, old self) }
+  claim identical(self, Chain {
+    ..old self,
+    current: @current,
+    current_names: @current_names,
+    switch_count: @switch_count,
+  })
+
+  @switch_if_worthwhile(order_by_position(names, @tests, @needs))
+}
+
+fn order_by_position<Name: Equal + Copy + Owned>(
+  names: [Name],
+  tests: [Name],
+  needs: [List<Size>],
+) -> List<Size> fails OrderError<Name> {
+  var order = List<Size>()
+  for name in names {
+    test = tests.find(name) else fail :unknown(name)
+    if order.has(test) { fail :duplicate(name) }
+    order.push(test)
+  }
+
+  for test, name in tests {
+    if not order.has(test) { fail :missing(name) }
+  }
+
+  for at, test in order {
+    if needs[test].first_where(needed => not order[..at].has(needed)) is some(late) {
+      fail :out_of_order(Prerequisite { first: tests[late], then: tests[test] })
+    }
+  }
+
+  order
+}
+
 // Returns what the chain has spent so far, or none if it has no budget.
 pub fn Chain.figures(self) -> Figures? {
   claim (result is none) == (@options.budget_percent is none)
@@ -519,11 +576,19 @@ fn Chain.review(edit self) {
   limit = @window.replay(@current, edit accepted) * (100 - @options.min_saving_percent) / 100
   proposed =
     greedy.propose(@current, @needs, @ancestors, @relatives, @window, accepted, limit) else return
-  if is_worthwhile(@window.cost(@current), @window.cost(proposed), @options.min_saving_percent) {
-    @current = proposed
-    @current_names = @current.map(test => @tests[test])
-    @switch_count += 1
+  _ = @switch_if_worthwhile(proposed)
+}
+
+// This is the only way that the order changes. Returns whether it did.
+fn Chain.switch_if_worthwhile(edit self, take order: List<Size>) -> Bool {
+  if not is_worthwhile(@window.cost(@current), @window.cost(order), @options.min_saving_percent) {
+    return false
   }
+
+  @current = order
+  @current_names = @current.map(test => @tests[test])
+  @switch_count += 1
+  true
 }
 
 fn is_worthwhile(current_cost: i128, proposed_cost: i128, min_saving_percent: Percent) -> Bool {
