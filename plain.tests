@@ -4,7 +4,7 @@
 // It shares no logic with the package, and shouldn't be made to.
 import bitset { BitSet }
 import random
-import ./filterorder { Figures, Options, Verdict }
+import ./filterorder { Figures, Options, OrderError, Prerequisite, Verdict }
 
 // The tests are numbered from 0, and needs[test] lists those that come directly before it.
 pub type PlainChain {
@@ -85,14 +85,41 @@ pub fn PlainChain.sample<E>(edit self, run: fn(Size) -> Verdict fails E) -> Bool
   verdicts.all(verdict => verdict.passed)
 }
 
-fn PlainChain.review(edit self) {
-  proposed = plain_propose(@order, @needs, @samples)
+fn PlainChain.review(edit self) { _ = @offer_order(plain_propose(@order, @needs, @samples)) }
+
+// The order has to have no faults.
+pub fn PlainChain.offer_order(edit self, order: [Size]) -> Bool {
   before = plain_cost(@order, @samples)
-  saving = before - plain_cost(proposed, @samples)
-  if saving > 0 and saving * 100 >= before * @options.min_saving_percent {
-    @order = proposed
+  saving = before - plain_cost(order, @samples)
+  is_taken = saving > 0 and saving * 100 >= before * @options.min_saving_percent
+  if is_taken {
+    @order = order
     @switch_count += 1
   }
+
+  is_taken
+}
+
+// Every reason that this list could be refused for.
+pub fn PlainChain.faults_in(self, list: [Size]) -> List<OrderError<Size>> {
+  var faults = List<OrderError<Size>>()
+  for at, name in list {
+    if name >= @needs.size {
+      faults.push(:unknown(name))
+    } else {
+      for first in @needs[name].filter(needed => list[at + 1..].has(needed)) {
+        faults.push(:out_of_order(Prerequisite { first, then: name }))
+      }
+    }
+  }
+
+  for test in 0..@needs.size {
+    times = list.count(name => name == test)
+    if times == 0 { faults.push(:missing(test)) }
+    if times > 1 { faults.push(:duplicate(test)) }
+  }
+
+  faults
 }
 
 pub fn plain_cost(order: [Size], samples: [List<Verdict>]) -> i128 {

@@ -86,7 +86,27 @@ fn spend(test_count: Size, item_count: Int) {
   Console.print("{test_count} tests, a budget, {item_count} items: {Clock.monotonic() - start}")
 }
 
+// Only the last test rejects anything, and no review comes, so only an offer can move it up. Each
+// test in the second half needs the one before it.
+fn offer(test_count: Size) {
+  tests = List.filled_by(test_count, test => Int(test))
+  half = test_count / 2
+  rules = tests[half + 1..].map(then => Prerequisite { first: then - 1, then })
+  var chain = Chain.new(tests, rules, Options { review_every: Int.max_value() })
+  for _ in 0..256 {
+    _ = chain.sample(test => Verdict { passed: test != test_count - 1, cost: Int.max_value() })
+  }
+
+  better = tests[half..] + tests[..half]
+  start = Clock.monotonic()
+  changed = chain.offer_order(better)
+  took = Clock.monotonic() - start
+  if not changed or chain.order() != better { panic("the offer wasn't taken") }
+  Console.print("{test_count} tests, one offer: {took}")
+}
+
 fn main() {
+  offer(1000)
   spend(1000, 2_000_000)
   review_line(2000)
   review_parser(300)

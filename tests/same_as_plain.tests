@@ -57,6 +57,22 @@ fn Pair.compare(edit self, item: Item, is_forced: Bool) {
   }
 
   expect tuned == plain and tuned_ran == plain_ran
+  @compare_state()
+}
+
+fn Pair.compare_offer(edit self, list: [Size]) {
+  faults = @plain.faults_in(list)
+  changed = @tuned.offer_order(list) catch error {
+    expect faults.has(error)
+    @compare_state()
+    return
+  }
+
+  expect faults.is_empty() and changed == @plain.offer_order(list)
+  @compare_state()
+}
+
+fn Pair.compare_state(self) {
   expect @tuned.order() == @plain.order and @tuned.figures() == @plain.figures()
   expect @tuned.sample_count == @plain.sample_count and @tuned.switch_count == @plain.switch_count
 }
@@ -124,6 +140,43 @@ test "short chains with a quick start, a budget or both" (seed: Int) {
   }
 
   compare_stream(edit rng, rng.below(9), 120, options)
+}
+
+// The order with up to two tests moved, and sometimes with a name added or taken out.
+fn random_offer(edit rng: random.Rng, order: [Size]) -> List<Size> {
+  var list = copy order
+  for _ in 0..rng.below(min(list.size + 1, 3)) {
+    moved = list.remove(rng.below(list.size))
+    list.insert(rng.between(0, list.size), moved)
+  }
+
+  if not list.is_empty() and rng.chance(0.15) { _ = list.remove(rng.below(list.size)) }
+  if rng.chance(0.15) {
+    list.insert(rng.between(0, list.size), Size(rng.below(order.size + 2)))
+  }
+
+  list
+}
+
+test "short chains that are offered orders between their items" (seed: Int) {
+  var rng = random.new(seed)
+  options = Options {
+    sample_one_in: rng.between(1, 8),
+    window_size: rng.between(1, 30),
+    review_every: rng.between(1, 20),
+    min_saving_percent: rng.choice([0, 0, 5, 20, 100]) else 0,
+    seed,
+    quick_start: if rng.chance(0.5) { 0 } else { rng.below(40) },
+    budget_percent: if rng.chance(0.5) { none } else { Percent(rng.between(0, 100)) },
+  }
+
+  test_count = rng.below(9)
+  var pair = Pair.new(edit rng, test_count, options), habits = List<Habit>()
+  for at in 0..120 {
+    if at % 30 == 0 { habits = random_habits(edit rng, test_count) }
+    while rng.chance(0.5) { pair.compare_offer(random_offer(edit rng, pair.plain.order)) }
+    pair.compare(random_item(edit rng, habits), is_forced: rng.chance(0.1))
+  }
 }
 
 test "a long chain with a window of the usual size" {
