@@ -221,6 +221,12 @@ spec fn Chain.keeps_or_improves(self, earlier: Chain<Name>) -> Bool {
     or (after < before and 100 * after <= (100 - earlier.options.min_saving_percent) * before)
 }
 
+spec fn Chain.would_save_enough(self, order: [Size]) -> Bool {
+  before = cost_on_samples(@current, @window.samples())
+  after = cost_on_samples(order, @window.samples())
+  after < before and 100 * after <= (100 - @options.min_saving_percent) * before
+}
+
 // No name is listed twice, each rule names two of the tests, and this order keeps all of the rules.
 spec fn is_valid_setup<Name: Equal + Copy + Owned>(
   tests: [Name],
@@ -345,9 +351,53 @@ pub fn Chain.order(self) -> List<Name> {
   @current.map(test => @tests[test])
 }
 
+// The list has each test once and nothing else, and each comes after its prerequisites.
+spec fn is_valid_order<Name: Equal + Copy + Owned>(
+  names: [Name],
+  tests: [Name],
+  needs: [List<Size>],
+) -> Bool {
+  names.all_distinct(name => name)
+    and (every name in names { tests.has(name) })
+    and (every name in tests { names.has(name) })
+    and every at, then in names {
+      every first in tests {
+        if lists_rule(tests, needs, Prerequisite { first, then }) { names[..at].has(first) }
+      }
+    }
+}
+
+spec fn is_fault_of_order<Name: Equal + Copy + Owned>(
+  error: OrderError<Name>,
+  names: [Name],
+  tests: [Name],
+  needs: [List<Size>],
+) -> Bool {
+  match error {
+    :unknown(name) => names.has(name) and not tests.has(name)
+    :duplicate(name) => any at, listed in names { listed == name and names[..at].has(name) }
+    :missing(name) => tests.has(name) and not names.has(name)
+    :out_of_order(rule) => lists_rule(tests, needs, rule)
+      and names.find(rule.first) is some(first)
+      and names.find(rule.then) is some(then)
+      and then < first
+  }
+}
+
 // Switches to this order at once, and returns whether the order changed. Like one that a review
 // proposes, it has to save `min_saving_percent` on the window. Later reviews may replace it.
 pub fn Chain.offer_order(edit self, names: [Name]) -> Bool fails OrderError<Name> {
+  claim if fails error { is_fault_of_order(error, names, @tests, @needs) }
+  claim succeeds == is_valid_order(names, @tests, @needs) by {
+    if fails error { a_fault_makes_an_order_invalid(error, names, @tests, @needs) }
+  }
+
+  // A valid list is taken exactly when it saves enough.
+  claim if succeeds {
+    result == (old self).would_save_enough(names.map(name => Size(@tests.find(name) else 0)))
+  }
+
+  claim if succeeds and result { @order() == names and @switch_count == old @switch_count + 1 }
   claim if fails or not result { identical(self, old self) }
   claim identical(self, Chain {
     ..old self,
@@ -364,8 +414,23 @@ fn order_by_position<Name: Equal + Copy + Owned>(
   tests: [Name],
   needs: [List<Size>],
 ) -> List<Size> fails OrderError<Name> {
+  proved require tests.all_distinct(name => name) and needs.size == tests.size
+  proved require precedence.are_all_known(needs)
+  proved require every test, direct in needs { not direct.has(test) }
+  claim if fails error { is_fault_of_order(error, names, tests, needs) }
+  claim if succeeds { is_valid_order(names, tests, needs) }
+  claim if succeeds { is_allowed(result, needs) and result.size == names.size }
+  claim if succeeds {
+    every at, test in result { names[at] == tests[test] }
+  }
+
+  claim never panics
+
   var order = List<Size>()
-  for name in names {
+  for at, name in names {
+    invariant order.size == at and order.all_distinct(test => test)
+    invariant every done, test in order { test < tests.size and names[done] == tests[test] }
+
     test = tests.find(name) else fail :unknown(name)
     if order.has(test) { fail :duplicate(name) }
     order.push(test)
@@ -375,6 +440,8 @@ fn order_by_position<Name: Equal + Copy + Owned>(
     if not order.has(test) { fail :missing(name) }
   }
 
+  proof pigeonhole_in_range(order, test => test, 0, tests.size)
+  proof pigeonhole(tests, name => name, names)
   for at, test in order {
     if needs[test].first_where(needed => not order[..at].has(needed)) is some(late) {
       fail :out_of_order(Prerequisite { first: tests[late], then: tests[test] })
@@ -581,6 +648,8 @@ fn Chain.review(edit self) {
 
 // This is the only way that the order changes. Returns whether it did.
 fn Chain.switch_if_worthwhile(edit self, take order: List<Size>) -> Bool {
+  proved require is_allowed(order, @needs)
+
   if not is_worthwhile(@window.cost(@current), @window.cost(order), @options.min_saving_percent) {
     return false
   }

@@ -55,6 +55,14 @@ pub fn sample_passes_if_every_test_does(edit chain: Chain<Int>, item: Item) -> B
   chain.sample(name => item.verdict(name))
 }
 
+// Offering an order never changes which items pass, whether it's taken, declined or refused.
+pub fn passes_after_any_offer(edit chain: Chain<Int>, names: [Int], item: Item) -> Bool {
+  claim (succeeds and result) == (old chain.tests).all(name => item.passes(name))
+
+  _ = chain.offer_order(names) catch _ { false }
+  passes_if_every_test_does(edit chain, item)
+}
+
 // Whatever items a chain has seen, its order has the tests and the rules that the user declared.
 pub fn order_after(
   tests: [Int],
