@@ -45,6 +45,7 @@ demo/main.stet screens a day of comments whose abuse keeps changing, at under a 
 | `passes_timed(() => Clock.monotonic(), run)` | The same, but `run` returns a Bool and the cost is the time taken. Only sampled items read the clock, unless there's a budget, when every test is timed. It counts microseconds, so for quicker tests give `passes` an estimate. It panics if your clock goes backward. |
 | `sample(run)` | Like `passes`, but always samples, even over budget. Use it to train a chain on known items, or if you run most items yourself in `order()`. |
 | `order()` | Returns the current order. |
+| `offer_order(names)` | Hands the chain an order, which it takes at once if that saves `min_saving_percent` on the window. Says whether the order changed. It fails on a list that isn't a valid order. |
 | `figures()` | Returns what the chain has spent, or none if it has no budget. |
 | `tests`, `sample_count`, `switch_count` | Your list, how many items were sampled, and how many times the order changed. |
 
@@ -104,6 +105,29 @@ An item that would be sampled is held back if, as it arrives, overhead is more t
 
 Neither option shifts the random choice. Past the quick start, the chain would sample the items that the same seed samples without them.
 
+## Handing over an order
+**Use `offer_order` when you know of a better order than the chain has found.** A review is greedy, and can miss one. And if several workers each have a chain, one can pass its `order()` to the others, so that they needn't wait for their next review. Unlike starting a new chain, this keeps the samples, the counts and the figures.
+
+```stet
+changed = chain.offer_order(other_chain.order()) catch error {
+  Log.line("{error}")  // Such as "the order leaves out is_short".
+  false
+}
+```
+
+**The order has to save `min_saving_percent` on this chain's window,** as one from a review does. If it does, the next item meets the tests in that order, and that counts as one switch. If not, the call returns false and changes nothing. So a chain with no samples takes no order. Give it some with a quick start or `sample`, or pass the order to `Chain.new` as its list.
+
+A list that isn't a valid order fails with an `OrderError` for one of its faults, and changes nothing:
+
+| Error | The list |
+|-|-|
+| `:unknown(name)` | has a name that isn't one of the tests |
+| `:duplicate(name)` | repeats a test |
+| `:missing(name)` | leaves a test out |
+| `:out_of_order(Prerequisite { first, then })` | puts `then` before its prerequisite `first` |
+
+The call runs no test, and isn't an item, a sample or a review. It doesn't change which items are drawn, the quick start or the count toward the next review. The order isn't pinned, so a later review may replace it.
+
 ## How it chooses
 A sampled item meets every test whose prerequisites pass. At a review, the first test is the one that rejects the most of the window for its cost. The second is chosen the same way from the samples that survive the first, and so on. A test is scored together with the prerequisites that it still waits for, so a parser that rejects nothing moves up if one of the tests that it unlocks is worth it. This is greedy, and needn't find the best order.
 
@@ -119,6 +143,8 @@ So checks that reject different items add up, those that reject the same items d
 bench/main.stet runs two streams whose tests take about 3 ns each. On one core of a recent Xeon, 100 million records through 12 tests take about 2.6 s, and 10 million through 200 about 1 s. Most of that is the tests themselves, and the branches on their verdicts. Samples and reviews are about an eighth of the first, and a quarter of the second.
 
 A chain with neither a budget nor a quick start is no slower for them, and nor is one whose quick start is over. A budget adds about 8 ns an item with six quick tests, and in `passes_timed` two readings of the clock for each test that runs.
+
+An offer takes under 1 ms with 1,000 tests and the default window, and grows with the square of the number of tests. A chain that gets none pays nothing for the call.
 
 The window takes a byte for each test and sample while every cost is under 128, and another byte for each further 7 bits of the largest cost so far. So 200 tests take 50 KB. Reviews slow down in step with those bytes, so don't report costs in a finer unit than you need. Choosing the items to sample is quickest if `sample_one_in` is a power of two.
 
@@ -137,27 +163,29 @@ Shared tests that are behind one another each grow a group over the same tests. 
 ## What's proved
 - `Chain.new` accepts every list that has no repeated name, no unknown name and no cycle, and never panics. If it refuses a list, the fault that it names is really there. The chain has your prerequisites and no others.
 - A test is found to be shared exactly when two or more different tests declare it as a prerequisite. What a review then does with it is only tested.
-- Every order has each test exactly once, after its prerequisites. That covers the first order and each proposed one.
+- Every order has each test exactly once, after its prerequisites. That covers the first order, each proposed one and each offered one that's taken.
 - A test only runs on an item after its prerequisites have passed it, and never twice, even while sampling. In `passes` and `passes_timed`, an item that isn't sampled stops at its first rejection.
 - An item passes only if every test ran and passed it, and is rejected only if a test rejected it. A call only fails if a test did.
 - If the tests have no side effects, `passes`, `passes_timed` and `sample` pass an item exactly when all of the tests do, whatever the order and the options, and whether or not it's sampled.
 - A sampled item's verdicts and costs become the window's newest sample, and the window holds exactly the latest `window_size` samples. A sample only skips a test if a prerequisite didn't pass. An item that isn't sampled, or a call that fails, leaves the window and the order alone.
 - The order only changes to one that costs less on that window, by at least `min_saving_percent`. An order's cost is what each sample would pay, up to and including its first rejection.
+- `offer_order` refuses a list exactly when it isn't a valid order, and the fault that it names is really there. It takes a valid one exactly when it saves that much. Then `order()` is that list, there's one more switch, and nothing else has changed. If it refuses the list or returns false, nothing has changed at all.
+- If the tests have no side effects, an offer never changes which items pass.
 - `passes` and `passes_timed` sample an item exactly when it's drawn or comes in the quick start, and the chain isn't over budget as it arrives. `sample` always does.
-- A chain has figures exactly when it has a budget. They start at 0, and each call adds exactly its item, its work, its overhead and whether it was held back, even if it fails. So work and overhead add up to the costs of the tests that gave a verdict.
+- A chain has figures exactly when it has a budget. They start at 0, and each call of `passes`, `passes_timed` or `sample` adds exactly its item, its work, its overhead and whether it was held back, even if it fails. So work and overhead add up to the costs of the tests that gave a verdict.
 - Unless you request samples, overhead never exceeds the budget by more than the overhead of one item, the latest that had any.
 - Whatever a skipped test would have said, an order that keeps the prerequisites costs the same on the samples as on the real items.
 
 ### Where the proofs stop
 - They're checked with Ints as names, and any table of verdicts as the tests. Other kinds of name are only tested.
 - Apart from `Chain.new`, they cover the calls that don't panic. That a stream never makes the chain panic is only tested.
-- A chain that never changed its order would satisfy them all, and so would one that drew no items for sampling, or all of them.
+- A chain whose reviews never changed its order would satisfy them all, and so would one that drew no items for sampling, or all of them.
 
 ### What's only tested
 These are tested against a model, a plain version of the whole chain and examples:
 - what the first order is, which order is proposed, including how a shared test's group grows, and that a worthwhile one is adopted at the next review
 - when reviews come, including the one that ends a quick start
-- that an item meets its tests in the sequence that `order()` shows, and `switch_count`
+- that an item meets its tests in the sequence that `order()` shows, and how reviews count in `switch_count`
 - which items are drawn and how often, and that neither a budget nor a quick start changes that
 - that the cost which `passes_timed` records and counts in the figures is the time that the test took, and when it reads the clock
 - how the time of a review grows
