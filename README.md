@@ -161,34 +161,44 @@ Shared tests only slow the reviews. Growing a group takes up to the square of th
 Shared tests that are behind one another each grow a group over the same tests. That takes a review up to the fourth power, and beyond if many of the tests have several prerequisites. With half of 200 tests nested that way, a review takes about 5 to 60 ms. With half of 1,000 it can take over a second, or over 10 s with several prerequisites each, so raise `review_every` for such a chain.
 
 ## What's proved
+**Starting a chain**
 - `Chain.new` accepts every list that has no repeated name, no unknown name and no cycle, and never panics. If it refuses a list, the fault that it names is really there. The chain has your prerequisites and no others.
-- A test is found to be shared exactly when two or more different tests declare it as a prerequisite. What a review then does with it is only tested.
-- Every order has each test exactly once, after its prerequisites. That covers the first order, each proposed one and each offered one that's taken.
-- A test only runs on an item after its prerequisites have passed it, and never twice, even while sampling. In `passes` and `passes_timed`, an item that isn't sampled stops at its first rejection.
-- An item passes only if every test ran and passed it, and is rejected only if a test rejected it. A call only fails if a test did.
-- If the tests have no side effects, `passes`, `passes_timed` and `sample` pass an item exactly when all of the tests do, whatever the order and the options, and whether or not it's sampled.
-- A sampled item's verdicts and costs become the window's newest sample, and the window holds exactly the latest `window_size` samples. A sample only skips a test if a prerequisite didn't pass. An item that isn't sampled, or a call that fails, leaves the window and the order alone.
-- The order only changes to one that costs less on that window, by at least `min_saving_percent`. An order's cost is what each sample would pay, up to and including its first rejection.
-- `offer_order` refuses a list exactly when it isn't a valid order, and the fault that it names is really there. It takes a valid one exactly when it saves that much. Then `order()` is that list, there's one more switch, and nothing else has changed. If it refuses the list or returns false, nothing has changed at all.
-- If the tests have no side effects, an offer never changes which items pass.
-- `passes` and `passes_timed` sample an item exactly when it's drawn or comes in the quick start, and the chain isn't over budget as it arrives. `sample` always does.
-- A chain has figures exactly when it has a budget. They start at 0, and each call of `passes`, `passes_timed` or `sample` adds exactly its item, its work, its overhead and whether it was held back, even if it fails. So work and overhead add up to the costs of the tests that gave a verdict.
+
+**Running an item,** with `passes`, `passes_timed` or `sample`
+- A test only runs on an item after its prerequisites have passed it, and never twice, even while sampling. An item that isn't sampled stops at its first rejection.
+- An item passes only if every test ran and passed it, and is rejected only if a test rejected it. The call only fails if a test did.
+- If the tests have no side effects, an item passes exactly when all of them pass it. The order, the options, sampling and offers make no difference to that. But if a test can fail, they may decide whether another item is rejected or its call fails.
+
+**Sampling**
+- `passes` and `passes_timed` sample an item exactly when it's drawn at random or comes in the quick start, and the chain isn't over budget as it arrives. `sample` always does.
+- A sampled item's verdicts and costs become the window's newest sample, and the window holds exactly the latest `window_size` samples. An item that isn't sampled, or a call that fails, leaves the window and the order alone.
+- A sample only skips a test if a prerequisite didn't pass. Skipping it never changes what a valid order would cost on that item.
+
+**The order**
+- Every order is valid: it has each test exactly once, after its prerequisites. That covers the first order, and every one that a review or an offer brings.
+- The order only changes to one that costs less on the window, by at least `min_saving_percent`. An order's cost is what each sample would pay, up to and including its first rejection.
+- `offer_order` refuses a list exactly when it isn't a valid order, and the fault that it names is really there.
+- It takes a valid list exactly when that saves enough. Then `order()` is that list, there's one more switch, and nothing else has changed. If it refuses the list or returns false, nothing has changed at all.
+- A test is shared exactly when two or more different tests declare it as a prerequisite. That's proved of the function that finds shared tests. That the chain gives it your prerequisites, and what a review does with its answer, are only tested.
+
+**The budget**
+- A chain has figures exactly when it has a budget. They start at 0. Each item adds exactly itself, its work, its overhead and whether it was held back, even if its call fails. So work and overhead add up to the costs of the tests that gave a verdict.
 - Unless you request samples, overhead never exceeds the budget by more than the overhead of one item, the latest that had any.
-- Whatever a skipped test would have said, an order that keeps the prerequisites costs the same on the samples as on the real items.
 
 ### Where the proofs stop
-- They're checked with Ints as names, and any table of verdicts as the tests. Other kinds of name are only tested.
+- They're for chains whose tests are named by Ints, with any verdicts and costs. Other kinds of name are only tested.
 - Apart from `Chain.new`, they cover the calls that don't panic. That a stream never makes the chain panic is only tested.
-- A chain whose reviews never changed its order would satisfy them all, and so would one that drew no items for sampling, or all of them.
+- They don't say that the chain ever finds a better order. One whose reviews changed nothing would satisfy them all, and so would one that drew no items for sampling, or all of them.
+- They say nothing about how long a call takes.
 
 ### What's only tested
 These are tested against a model, a plain version of the whole chain and examples:
-- what the first order is, which order is proposed, including how a shared test's group grows, and that a worthwhile one is adopted at the next review
+- what the first order is, which order a review proposes, including how a shared test's group grows, and that a worthwhile one is adopted at the next review
 - when reviews come, including the one that ends a quick start
 - that an item meets its tests in the sequence that `order()` shows, and how reviews count in `switch_count`
 - which items are drawn and how often, and that neither a budget nor a quick start changes that
 - that the cost which `passes_timed` records and counts in the figures is the time that the test took, and when it reads the clock
-- how the time of a review grows
+- how the time of a review grows, with no shared test or with one. Nothing tests that time for shared tests that are behind one another, where one review of 1,000 tests can take over a minute (see REVIEWS.md).
 
 ### What's checked at run time
 A negative cost or an option out of range panics where it's written, and `Cost.of`, `Count.of`, `SampleCount.of` and `Percent.of` check a number from outside. An index or a sum that isn't proved to fit is checked, and would panic sooner than give a wrong answer.
