@@ -1,0 +1,85 @@
+// What a test that's down does to the quick start and the budget. The numbered cases are the
+// owner's examples.
+import filterorder { Chain, Options, Verdict }
+
+data Down {}
+
+table Test | cost: Size {
+  screen   | 10
+  dear     | 100
+}
+
+// Screen rejects the item, and dear passes it unless it's down.
+fn Test.verdict(self, is_down: Bool = false) -> Verdict {
+  if self is :dear and is_down { fail Down {} }
+  Verdict { passed: self is :dear, cost: @cost }
+}
+
+const seldom = 1_000_000
+
+// Makes a call for each item from 1 to `last`, and returns the items whose calls failed.
+fn failed_items(last: Int, call: fn(Int) -> Bool fails Down) -> List<Int> {
+  var failed = List<Int>()
+  for item in 1..=last {
+    _ = call(item) catch _ { failed.push(item) }
+  }
+
+  failed
+}
+
+// Screen passes every hundredth item, and dear is always down.
+fn failed_behind_screen(options: Options) -> List<Int> {
+  var chain = Chain.new(Test.all, [], options)
+  failed = failed_items(100_000, item => chain.passes(test => {
+    Verdict { ..test.verdict(is_down: true), passed: item % 100 == 0 }
+  }))
+
+  expect chain.sample_count == 0
+  failed
+}
+
+test "case 1: a quick start ends even if every one of its calls fails" {
+  usual = failed_behind_screen(Options {})
+  quick = failed_behind_screen(Options { quick_start: 32, budget_percent: each(none, 5) })
+  expect usual.size == 2578
+  expect quick.size == 2610
+  expect quick == List.filled_by(32, at => at + 1) + usual
+}
+
+test "case 2: a call that fails uses up one of the quick start, but adds no sample" {
+  var chain =
+    Chain<Test>.new([:dear, :screen], [], Options { sample_one_in: seldom, quick_start: 5 })
+  is_requested = each(false, true)
+  _ = chain.passes(test => test.verdict())
+  for _ in 2..=3 {
+    if is_requested {
+      expect chain.sample(test => test.verdict(is_down: true)) fails Down {}
+    } else {
+      expect chain.passes(test => test.verdict(is_down: true)) fails Down {}
+    }
+  }
+
+  _ = chain.passes(test => test.verdict())
+  expect chain.sample_count == 2 and chain.order() == [:dear, :screen]
+  _ = chain.passes(test => test.verdict())
+  expect chain.sample_count == 3 and chain.order() == [:screen, :dear]
+  _ = chain.passes(test => test.verdict())
+  expect chain.sample_count == 3
+}
+
+test "case 3: if the quick start's last call fails, the next sample brings its review, once" {
+  var chain =
+    Chain<Test>.new([:dear, :screen], [], Options { sample_one_in: seldom, quick_start: 3 })
+  expect failed_items(4, item => chain.passes(test => test.verdict(is_down: item == 3))) == [3]
+  expect chain.sample_count == 2 and chain.order() == [:dear, :screen]
+  _ = chain.sample(test => test.verdict())
+  expect chain.order() == [:screen, :dear]
+
+  // A review would now put dear first again.
+  _ = chain.sample(test => match test {
+    :screen => Verdict { passed: true, cost: 1000 }
+    :dear => Verdict { passed: false, cost: test.cost }
+  })
+
+  expect chain.sample_count == 4 and chain.switch_count == 1
+}
