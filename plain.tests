@@ -15,6 +15,8 @@ pub type PlainChain {
   pub readonly order: List<Size>,
   pub readonly sample_count: Int = 0,
   pub readonly switch_count: Int = 0,
+  quick_start_left: Int,
+  has_reviewed_quick_start: Bool = false,
 
   // The verdicts that each item was given, in the order that its tests ran.
   history: List<List<Verdict>> = [],
@@ -22,12 +24,18 @@ pub type PlainChain {
 }
 
 pub fn PlainChain.new(first_order: [Size], needs: [List<Size>], options: Options) -> PlainChain {
-  PlainChain { needs, options, rng: random.new(options.seed), order: first_order }
+  PlainChain {
+    needs,
+    options,
+    rng: random.new(options.seed),
+    order: first_order,
+    quick_start_left: options.quick_start,
+  }
 }
 
 pub fn PlainChain.passes<E>(edit self, run: fn(Size) -> Verdict fails E) -> Bool fails E {
   is_drawn = @rng.below(@options.sample_one_in) == 0
-  if is_drawn or @sample_count < @options.quick_start {
+  if is_drawn or @quick_start_left > 0 {
     if not @is_over_budget() { return @sample(run) }
     @held_back += 1
   }
@@ -68,6 +76,7 @@ pub fn PlainChain.figures(self) -> Figures? {
 pub fn PlainChain.sample<E>(edit self, run: fn(Size) -> Verdict fails E) -> Bool fails E {
   var verdicts = List.filled(@needs.size, Verdict { passed: false, cost: 0 })
   @history.push([])
+  if @quick_start_left > 0 { @quick_start_left -= 1 }
   for test in @order {
     if @needs[test].all(needed => verdicts[needed].passed) {
       verdicts[test] = run(test)
@@ -78,7 +87,10 @@ pub fn PlainChain.sample<E>(edit self, run: fn(Size) -> Verdict fails E) -> Bool
   if @samples.size == @options.window_size { _ = @samples.remove(0) }
   @samples.push(verdicts)
   @sample_count += 1
-  if @sample_count == @options.quick_start or @sample_count % @options.review_every == 0 {
+  if @options.quick_start > 0 and @quick_start_left == 0 and not @has_reviewed_quick_start {
+    @has_reviewed_quick_start = true
+    @review()
+  } else if @sample_count % @options.review_every == 0 {
     @review()
   }
 

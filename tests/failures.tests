@@ -1,6 +1,7 @@
 // What a test that's down does to the quick start and the budget. The numbered cases are the
 // owner's examples.
-import filterorder { Chain, Options, Verdict }
+import filterorder { Chain, Options, Percent, Verdict }
+import random
 
 data Down {}
 
@@ -82,4 +83,43 @@ test "case 3: if the quick start's last call fails, the next sample brings its r
   })
 
   expect chain.sample_count == 4 and chain.switch_count == 1
+}
+
+// Both tests reject every item, so whichever comes second only runs on an item that's sampled.
+test "a quick start of N begins at most N samples that weren't drawn or requested" (seed: Int) {
+  var rng = random.new(seed)
+  options = Options {
+    sample_one_in: rng.between(2, 20),
+    review_every: rng.between(1, 8),
+    seed: rng.below(1000),
+    quick_start: rng.below(20),
+    budget_percent: Percent.of(rng.between(-100, 100)),
+  }
+
+  failure_rate = rng.choice([0.0, 0.3, 0.9, 1.0]) else 0.0
+  var chain = Chain.new(Test.all, [], options), draws = random.new(options.seed), unasked = 0
+  for _ in 0..200 {
+    (is_requested, is_down) = (rng.chance(0.05), rng.chance(failure_rate))
+    var runs = 0
+    _ = {
+      if is_requested {
+        chain.sample(test => test.reject(edit runs, is_down))
+      } else {
+        chain.passes(test => test.reject(edit runs, is_down))
+      }
+    } catch _ {
+      false
+    }
+
+    is_asked_for = is_requested or draws.below(options.sample_one_in) == 0
+    unasked += Int(runs == 2 and not is_asked_for)
+  }
+
+  expect unasked <= options.quick_start
+}
+
+fn Test.reject(self, edit runs: Int, is_second_down: Bool) -> Verdict {
+  runs += 1
+  if runs == 2 and is_second_down { fail Down {} }
+  Verdict { passed: false, cost: @cost }
 }
