@@ -18,6 +18,7 @@
 12. If my tests have no side effects, handing over an order never changes which items pass.
 13. Handing over an order leaves the chain exactly as it was if the list is refused, or if the call says that the order didn't change.
 14. A chain that's never handed an order behaves as if that call didn't exist, and is no slower.
+15. A quick start of N never makes the chain begin to sample more than N items that weren't drawn or requested, however many calls fail.
 
 ## Other rules
 - The first order is the user's list, except that a test waits until its prerequisites are in.
@@ -41,8 +42,8 @@
 - A sample that has begun is always finished, and an item's own verdicts never decide whether it's sampled.
 - A call that fails adds no sample, but counts in the figures. The tests that gave a verdict count at their cost, and the one that failed counts nothing.
 - With a budget, a timed call times every test that it runs. Without one, only sampled items read the clock.
-- The *quick start* is a number of samples, 0 by default. Until the chain has taken that many, it would sample every item, subject to the budget. Samples on request count toward it, as do those that have left the window. A call that fails doesn't.
-- The sample that completes the quick start brings a review. So does every `review_every`th sample, counting from the first of all. If both fall on one sample, there's one review.
+- The *quick start* is a number of samples, 0 by default. Until it's used up, the chain would sample every item, subject to the budget. Each item that the chain begins to sample uses up one, on request or not, and even if its call fails. An item that's held back uses none.
+- A call that fails brings no review. The sample that ends the quick start brings one, or if its call fails, the next sample that's added does, once. So does every `review_every`th sample that's added, counting from the first of all. If both fall on one sample, there's one review.
 - A review uses whatever the window holds, even if it isn't full. Switching doesn't empty it.
 - An order that's handed over is judged at once, by rule 4, on whatever the window holds. If it's taken, that's one switch, and the next item meets the tests in that order. If it isn't, as the current order never is, that's no error, and it isn't kept for later.
 - A list that's handed over is refused if it has a name that isn't a test, repeats a test, leaves one out or puts one before a prerequisite, whatever it would save. The error gives one of its faults, and names the test, or both tests of a declared prerequisite. A prerequisite that isn't in the list counts as left out.

@@ -47,7 +47,7 @@ demo/main.stet screens a day of comments whose abuse keeps changing, at under a 
 | `order()` | Returns the current order. |
 | `offer_order(names)` | Hands the chain an order, which it takes at once if that saves `min_saving_percent` on the window. Says whether the order changed. It fails on a list that isn't a valid order. |
 | `figures()` | Returns what the chain has spent, or none if it has no budget. |
-| `tests`, `sample_count`, `switch_count` | Your list, how many items were sampled, and how many times the order changed. |
+| `tests`, `sample_count`, `switch_count` | Your list, how many samples were added, and how many times the order changed. |
 
 | Option | Default | Meaning |
 |-|-|-|
@@ -56,7 +56,7 @@ demo/main.stet screens a day of comments whose abuse keeps changing, at under a 
 | `review_every` | 32 | How many samples come between reviews of the order. |
 | `min_saving_percent` | 5 | How much less a new order has to cost on the window. |
 | `seed` | 0 | Decides which items are sampled. |
-| `quick_start` | 0 | Every item is sampled until there have been this many samples, and then the order is reviewed. |
+| `quick_start` | 0 | Every item is sampled until this many samples have been begun, and then the order is reviewed. |
 | `budget_percent` | none | From 0 to 100. Sampling waits while its overhead is more than this much of the work. |
 
 With these, the first review comes after about 2,000 items, and the window spans about 16,000. For a few slow items, use a quick start, or lower `sample_one_in` and `review_every`.
@@ -64,7 +64,7 @@ With these, the first review comes after about 2,000 items, and the window spans
 **Declare every prerequisite.** A test may be moved ahead of any other, and a sampled item goes on after a rejection. So if one test relies on another having passed, say so. If `run` fails, the call fails, so a test that can fail may do so on a sampled item that has already been rejected, or on one that another order would simply have rejected.
 
 ## A budget and a quick start
-**Use a quick start when a run is short,** or when your list may be in a poor order and the first 2,000 items matter. With `quick_start: 32`, the first review comes after 32 items. Samples on request count toward it, and the usual reviews come when they would anyway.
+**Use a quick start when a run is short,** or when your list may be in a poor order and the first 2,000 items matter. With `quick_start: 32`, the first review comes after 32 items. Samples on request count toward it, and the usual reviews come when they would anyway. A sampled item whose call fails uses one up too, so a test that's down can't keep a quick start going. Such a call adds no sample and brings no review, so if it's the one that ends the quick start, that review comes with the next sample that's added.
 
 **Use a budget when some tests cost far more than others.** A sampled item runs the dear tests that the cheap ones exist to avoid. Without a budget, the chain below pays about 170 an item, where its order alone costs about 11. With one, it pays 13.
 

@@ -53,7 +53,8 @@ pub data Options {
   // Decides which items are sampled, so a run can be repeated.
   seed: Int = 0,
 
-  // Every item is sampled until there have been this many samples, and then the order is reviewed.
+  // Every item is sampled until this many samples have been begun, even if their calls failed, and
+  // then the order is reviewed.
   quick_start: SampleCount = 0,
 
   // No item is sampled, except on request, while the overhead is more than this much of the work.
@@ -115,7 +116,13 @@ pub type Chain<Name: Equal + Copy + Owned> {
   // This many of the next items weren't drawn, and have no budget or quick start to see to.
   plain_items: Size = 0,
 
-  // How many items have been sampled, including those that have left the window.
+  // How many items the chain has begun to sample, including those whose calls failed.
+  samples_begun: Int = 0,
+
+  // The quick start has been used up, and its review waits for a sample to be added.
+  owes_review: Bool = false,
+
+  // How many samples have been added, including those that have left the window.
   pub readonly sample_count: Int = 0,
 
   // How many times the order has changed.
@@ -127,7 +134,7 @@ pub type Chain<Name: Equal + Copy + Owned> {
   claim @tests.all_distinct(name => name)
   claim @scratch.bytes.size == @tests.size
   claim @budget?.percent == @options.budget_percent
-  claim @plain_items == 0 or (@budget is none and @sample_count >= @options.quick_start)
+  claim @plain_items == 0 or (@budget is none and @samples_begun >= @options.quick_start)
   claim greedy.are_ancestors(@ancestors, @needs)
   claim @window.capacity == @options.window_size and @window.test_count == @tests.size
   claim every pub method {
@@ -173,7 +180,7 @@ spec fn Chain.has_recorded_item(self, earlier: Chain<Name>) -> Bool {
 
 // This call's item was drawn, or came in the quick start.
 spec fn Chain.would_sample(self) -> Bool {
-  Schedule.advance returned true or @sample_count < @options.quick_start
+  Schedule.advance returned true or @samples_begun < @options.quick_start
 }
 
 // Such an item is sampled, or else held back if the chain is over budget as it arrives.
@@ -200,12 +207,15 @@ spec fn Chain.has_counted_item(self, earlier: Chain<Name>, is_held_back: Bool) -
   }
 }
 
-// Nothing has changed but the countdown to the next sample, the figures and the scratch space.
+// Nothing has changed but the countdown to the next sample, the quick start, the figures and the
+// scratch space.
 spec fn Chain.has_learned_nothing(self, earlier: Chain<Name>) -> Bool {
   identical(self, Chain {
     ..earlier,
     schedule: @schedule,
     plain_items: @plain_items,
+    samples_begun: @samples_begun,
+    owes_review: @owes_review,
     scratch: @scratch,
     budget: @budget,
   })
@@ -267,7 +277,7 @@ pub fn Chain.new(
 ) -> Chain<Name> fails SetupError<Name> {
   claim if succeeds { result.tests == tests and result.options == options }
   claim if succeeds {
-    result.window.samples().is_empty() and result.sample_count == 0
+    result.window.samples().is_empty() and result.sample_count == 0 and result.samples_begun == 0
   }
 
   claim if succeeds and options.budget_percent is not none { result.figures() == Figures {} }
@@ -472,6 +482,7 @@ pub inline fn Chain.passes<Name: Equal + Copy + Owned, E>(
   claim never uses ask except [Chain.judge]
   claim Chain.judge.calls.size <= 1
   claim before Chain<Name>.judge(_, route) { (route is :sampled) == (old self).samples_item() }
+  claim @samples_begun == old @samples_begun + Int((old self).samples_item())
   claim @has_counted_item(old self, (old self).holds_item_back())
   claim if (old self).is_over_budget() { @figures()?.overhead == (old self).figures()?.overhead }
 
@@ -493,6 +504,7 @@ pub inline fn Chain.passes_timed<Name: Equal + Copy + Owned, E>(
   claim never uses ask except [Chain.judge]
   claim Chain.judge.calls.size <= 1
   claim before Chain<Name>.judge(_, route) { (route is :sampled) == (old self).samples_item() }
+  claim @samples_begun == old @samples_begun + Int((old self).samples_item())
   claim @has_counted_item(old self, (old self).holds_item_back())
   claim if (old self).is_over_budget() { @figures()?.overhead == (old self).figures()?.overhead }
 
@@ -501,7 +513,7 @@ pub inline fn Chain.passes_timed<Name: Equal + Copy + Owned, E>(
 }
 
 // Gives the same answer as `passes`, but always samples the item: every test whose prerequisites
-// pass is run, and the verdicts go in the window. If `run` fails, nothing is recorded.
+// pass is run, and the verdicts go in the window. If `run` fails, no sample is added.
 pub fn Chain.sample<Name: Equal + Copy + Owned, E>(
   edit self,
   run: fn(Name) -> Verdict fails E,
@@ -512,6 +524,7 @@ pub fn Chain.sample<Name: Equal + Copy + Owned, E>(
   claim if succeeds { @has_recorded_item(old self) }
   claim never uses ask except [Chain.judge]
   claim Chain.judge.calls.size <= 1
+  claim @samples_begun == old @samples_begun + 1
   claim @has_counted_item(old self, false)
 
   if edit @budget is some(kept) { kept.begin_item() }
@@ -532,7 +545,7 @@ inline fn Chain.admit(edit self) -> Route {
 // later ones are drawn. `simd` keeps this from being inlined into the caller's loop.
 simd fn Chain.choose_route(edit self) -> Route {
   is_drawn = @schedule.advance()
-  is_starting = @sample_count < @options.quick_start
+  is_starting = @samples_begun < @options.quick_start
   if edit @budget is some(kept) {
     return if kept.admit(is_drawn or is_starting) { :sampled } else { :charged }
   }
@@ -573,6 +586,8 @@ inline fn Chain.judge<Name: Equal + Copy + Owned, E>(
 
   claim if fails or route is not :sampled { @has_learned_nothing(old self) }
   claim if succeeds and route is :sampled { @has_recorded_item(old self) }
+  claim @samples_begun == old @samples_begun + Int(route is :sampled)
+  claim route is :sampled or @owes_review == old @owes_review
   claim @keeps_or_improves(old self)
   claim has_charged(old @budget, @budget, verdicts_given<Name>())
   claim route is :sampled or @figures()?.overhead == (old self).figures()?.overhead
@@ -610,7 +625,12 @@ simd fn Chain.judge_sample<Name: Equal + Copy + Owned, E>(
   claim if succeeds { is_what_tests_said<Name>(result, @tests.size) }
   claim (succeeds and result) == all_pass(old @current_names, run)
   claim if fails { @has_learned_nothing(old self) } else { @has_recorded_item(old self) }
+  claim @samples_begun == old @samples_begun + 1
   claim has_charged(old @budget, @budget, verdicts_given<Name>())
+
+  // This comes first, since a test may fail.
+  @samples_begun += 1
+  if @samples_begun == @options.quick_start { @owes_review = true }
 
   passed = if @budget is none {
     var no_budget: Budget? = none  // As in `judge`, this saves a test for each verdict.
@@ -630,7 +650,8 @@ fn Chain.record(edit self) {
 
   @window.add(@scratch)
   @sample_count += 1
-  if @sample_count % @options.review_every == 0 or @sample_count == @options.quick_start {
+  if @sample_count % @options.review_every == 0 or @owes_review {
+    @owes_review = false
     @review()
   }
 }

@@ -68,11 +68,11 @@ test "a sample on request can complete a quick start that's longer than the wind
   expect chain.order() == [:screen, :dear]
 }
 
-test "a call that fails doesn't count toward the quick start" {
+test "a call that fails counts toward the quick start" {
   var chain =
     Chain<Test>.new([:screen, :dear], [], Options { sample_one_in: seldom, quick_start: 2 })
   expect chain.passes(_ => Test.broken.verdict()) fails Broken {}
-  expect sampled_items(edit chain, 10) == [1, 2]
+  expect sampled_items(edit chain, 10) == [1]
 }
 
 // This is long enough for the draws to be made in batches.
