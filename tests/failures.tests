@@ -1,7 +1,10 @@
 // What a test that's down does to the quick start and the budget. The numbered cases are the
 // owner's examples.
-import filterorder { Chain, Options, Percent, Verdict }
+import filterorder { Chain, Figures, Options, Percent, Verdict }
 import random
+import ./stopwatch { FakeStopwatch, Stopwatch }
+
+with Stopwatch = FakeStopwatch {}
 
 data Down {}
 
@@ -122,4 +125,51 @@ fn Test.reject(self, edit runs: Int, is_second_down: Bool) -> Verdict {
   runs += 1
   if runs == 2 and is_second_down { fail Down {} }
   Verdict { passed: false, cost: @cost }
+}
+
+// Puts one item through the chain with a timed call, while dear is down.
+fn call_timed(
+  edit chain: Chain<Test>,
+  screen_time: Duration,
+  dear_time: Duration,
+  screen_passes: Bool = false,
+) -> Bool {
+  chain.passes_timed(
+    () => Stopwatch.now(),
+    test => {
+      Stopwatch.advance(if test is :screen { screen_time } else { dear_time })
+      if test is :dear { fail Down {} }
+      screen_passes
+    },
+  )
+}
+
+const half = Options { sample_one_in: 1, budget_percent: 50 }
+
+test "case 4: the time that a test takes to fail on a rejected item is overhead" {
+  var chain = Chain.new(Test.all, [], half)
+  expect failed_items(50, _ => call_timed(edit chain, 10us, 100us)) == [1, 21, 41]
+  expect chain.sample_count == 0
+  expect chain.figures() == Figures { items: 50, work: 500, overhead: 300, held_back: 47 }
+}
+
+test "case 4: on any other item it's work, whether or not the item is sampled" {
+  var chain = Chain.new(Test.all, [], Options { ..half, sample_one_in: each(seldom, 1) })
+  expect failed_items(50, _ => call_timed(edit chain, 10us, 100us, screen_passes: true)).size == 50
+  expect chain.figures() == Figures { items: 50, work: 5500, overhead: 0, held_back: 0 }
+}
+
+test "case 4: in a call that isn't timed, a failure counts nothing" {
+  var chain = Chain.new(Test.all, [], half)
+  expect failed_items(50, _ => chain.passes(test => test.verdict(is_down: true))).size == 50
+  expect chain.figures() == Figures { items: 50, work: 500, overhead: 0, held_back: 0 }
+}
+
+test "case 5: a test that times out spends the budget" {
+  (quick_start, failed, held_back) = each((0, 71, 1591), (32, 1, 99_999))
+  var chain = Chain.new(Test.all, [], Options { budget_percent: 5, quick_start })
+  calls = failed_items(100_000, _ => call_timed(edit chain, 1ms, 30s))
+  expect chain.figures()
+    == Figures { items: 100_000, work: 100_000_000, overhead: 30_000_000, held_back }
+  expect calls == [failed]
 }
