@@ -50,6 +50,11 @@ pub fn PlainChain.passes<E>(edit self, run: fn(Size) -> Verdict fails E) -> Bool
   true
 }
 
+// This follows a timed call that failed.
+pub fn PlainChain.count_time_to_fail(edit self, micros: Size) {
+  @history[@history.size - 1].push(Verdict { passed: false, cost: micros })
+}
+
 fn PlainChain.is_over_budget(self) -> Bool {
   percent = @options.budget_percent else return false
   figures = @figures() else panic("there's a budget")

@@ -2,6 +2,7 @@
 // owner's examples.
 import filterorder { Chain, Figures, Options, Percent, Verdict }
 import random
+import ../plain { PlainChain }
 import ./stopwatch { FakeStopwatch, Stopwatch }
 
 with Stopwatch = FakeStopwatch {}
@@ -172,4 +173,69 @@ test "case 5: a test that times out spends the budget" {
   expect chain.figures()
     == Figures { items: 100_000, work: 100_000_000, overhead: 30_000_000, held_back }
   expect calls == [failed]
+}
+
+// What one test does with one item. If it's down, it fails once the time is up.
+data Outcome { passed: Bool, micros: Size, is_down: Bool }
+
+fn Outcome.verdict(self) -> Verdict {
+  if @is_down { fail Down {} }
+  Verdict { passed: @passed, cost: @micros }
+}
+
+test "timed calls account for all of the tests' time, and keep to the budget" (seed: Int) {
+  var rng = random.new(seed)
+  percent = rng.between(0, 100)
+  options = Options {
+    sample_one_in: rng.between(1, 4),
+    review_every: rng.between(1, 8),
+    seed,
+    quick_start: rng.below(10),
+    budget_percent: percent,
+  }
+
+  tests = List.filled_by(rng.between(1, 5), test => Size(test))
+  failure_rates = tests.map(_ => rng.choice([0.0, 0.0, 0.2, 1.0]) else 0.0)
+  var chain = Chain.new(tests, [], options), latest_waste = 0, wasted = 0
+  var plain = PlainChain.new(tests, List.filled(tests.size, List<Size>()), options)
+  start = Stopwatch.now()
+  for _ in 0..100 {
+    item = failure_rates.map(rate => {
+      is_down = rng.chance(rate)
+      Outcome {
+        passed: rng.chance(0.6),
+        micros: rng.below(if is_down { 300 } else { 30 }),
+        is_down,
+      }
+    })
+
+    var is_rejected = false, waste = 0, time_to_fail: Size? = none
+    passed: Bool? = chain.passes_timed(
+      () => Stopwatch.now(),
+      test => {
+        Stopwatch.advance(item[test].micros * 1us)
+        if is_rejected { waste += item[test].micros }
+        if item[test].is_down { time_to_fail = item[test].micros }
+        if not item[test].verdict().passed { is_rejected = true }
+        item[test].passed
+      },
+    ) catch _ {
+      none
+    }
+
+    expect (passed is none) == (time_to_fail is not none)
+
+    wasted += waste
+    if waste > 0 { latest_waste = waste }
+    worked = (Stopwatch.now() - start).micros() - wasted
+    expect chain.figures() is some(figures)
+      and figures.work == worked
+      and figures.overhead == wasted
+    expect 100 * (wasted - latest_waste) <= percent * worked
+
+    _ = plain.passes(test => item[test].verdict()) catch _ { false }
+    if time_to_fail is some(micros) { plain.count_time_to_fail(micros) }
+    expect chain.figures() == plain.figures()
+    expect chain.order() == plain.order and chain.sample_count == plain.sample_count
+  }
 }
