@@ -12,7 +12,7 @@
 6. If a test fails, the call fails, even on a sampled item that's already rejected. A failure is never hidden.
 7. A chain with no shared test scores each test with just the prerequisites that it waits for, and pays nothing for the groups below. Nor does an item that isn't sampled.
 8. Unless I request samples, overhead never exceeds the budget by more than the overhead of one item.
-9. Work and overhead always add up to exactly what my tests cost, even with the largest costs allowed.
+9. Work and overhead always add up to exactly what my tests cost, even with the largest costs allowed. With timed calls, that's the time that they took, failures included.
 10. Neither a budget nor a quick start changes which items pass, or lets the order change without the saving that I asked for.
 11. A chain with no budget and no quick start behaves as if neither option existed, and is no slower.
 12. If my tests have no side effects, handing over an order never changes which items pass.
@@ -40,7 +40,7 @@
 - The chain is over budget when overhead is more than that percentage of work. Exactly that much isn't over, and unspent budget carries forward without limit.
 - An item that the chain would sample is held back if the chain is over budget as it arrives. It runs like any item that isn't sampled, and isn't made up for. An item that's sampled on request is never held back, but counts in the figures.
 - A sample that has begun is always finished, and an item's own verdicts never decide whether it's sampled.
-- A call that fails adds no sample, but counts in the figures. The tests that gave a verdict count at their cost, and the one that failed counts nothing.
+- A call that fails adds no sample, but counts in the figures. The tests that gave a verdict count at their cost, and in a timed call the one that failed counts the time that it took. That's overhead if the item was already rejected, and otherwise work. In the other calls it counts nothing.
 - With a budget, a timed call times every test that it runs. Without one, only sampled items read the clock.
 - The *quick start* is a number of samples, 0 by default. Until it's used up, the chain would sample every item, subject to the budget. Each item that the chain begins to sample uses up one, on request or not, and even if its call fails. An item that's held back uses none.
 - A call that fails brings no review. The sample that ends the quick start brings one, or if its call fails, the next sample that's added does, once. So does every `review_every`th sample that's added, counting from the first of all. If both fall on one sample, there's one review.

@@ -99,7 +99,9 @@ fn main() {
 | `overhead` | What the tests cost that ran after an item's first rejection. It's an i128 too. |
 | `held_back` | The items that weren't sampled because of the budget. |
 
-An item that would be sampled is held back if, as it arrives, overhead is more than that percentage of work. It then runs like any other, and isn't made up for. A sample that has begun is always finished, so overhead can exceed the budget by one item's, as it does above. Unspent budget carries forward. A call that fails still counts, apart from the test that failed.
+An item that would be sampled is held back if, as it arrives, overhead is more than that percentage of work. It then runs like any other, and isn't made up for. A sample that has begun is always finished, so overhead can exceed the budget by one item's, as it does above. Unspent budget carries forward.
+
+**If a test can time out and fail, use `passes_timed`.** A call that fails still counts in the figures, and in a timed call so does the time that the test took to fail. That's overhead if the item was already rejected, and otherwise work. In `passes` and `sample` a failure reports no cost, so it counts nothing, and the budget can't limit it.
 
 **A tight budget notices a change later,** since the window fills more slowly and reviews are further apart. The chain above could afford 7 samples in 100,000 items, so it's still in its quick start, which is why every other item counts as held back. It hasn't had a review yet. At 0%, sampling ends for good with the first overhead, except on request.
 

@@ -1,6 +1,6 @@
 // Counts what a chain's tests cost, and says when its sampling has cost too much.
 
-import ./sample { Verdict }
+import ./sample { Cost, Verdict }
 
 pub type Percent = Int where 0 <= it <= 100
 
@@ -37,15 +37,32 @@ pub spec fn work_of(verdicts: [Verdict]) -> Int {
 
 pub spec fn cost_of(verdicts: [Verdict]) -> Int { verdicts.sum(verdict => verdict.cost) }
 
-// These are all of the verdicts that an item has had since it began, and nothing else has changed.
-pub spec fn has_charged(before: Budget?, after: Budget?, verdicts: [Verdict]) -> Bool {
+// A failure comes after all of the item's verdicts, so it's work unless one was a rejection.
+pub spec fn work_with_failure(verdicts: [Verdict], failure: Int) -> Int {
+  work_of(verdicts) + if verdicts.all(verdict => verdict.passed) { failure } else { 0 }
+}
+
+// What this call has been charged for a test that failed, or else 0.
+pub spec fn failure_cost() -> Int {
+  if last charge_failure returned cost { cost } else { 0 }
+}
+
+// These are all of the verdicts that an item has had since it began, with the cost of any failure,
+// and nothing else has changed.
+pub spec fn has_charged(
+  before: Budget?,
+  after: Budget?,
+  verdicts: [Verdict],
+  failure: Int,
+) -> Bool {
   start = before else return after is none
+  work = work_with_failure(verdicts, failure)
   after is some(end)
     and end.percent == start.percent
     and end.figures.items == start.figures.items
     and end.figures.held_back == start.figures.held_back
-    and end.figures.work == start.figures.work + work_of(verdicts)
-    and end.figures.overhead == start.figures.overhead + cost_of(verdicts) - work_of(verdicts)
+    and end.figures.work == start.figures.work + work
+    and end.figures.overhead == start.figures.overhead + cost_of(verdicts) + failure - work
     and end.is_rejected == not verdicts.all(verdict => verdict.passed)
 }
 
@@ -73,11 +90,17 @@ pub fn Budget.begin_item(edit self) {
 // given, so none is lost if a later test fails.
 pub inline fn charge(edit budget: Budget?, verdict: Verdict) {
   edit kept = budget else return
-  if kept.is_rejected {
-    kept.figures.overhead += verdict.cost
-  } else {
-    kept.figures.work += verdict.cost
-  }
-
+  kept.spend(verdict.cost)
   kept.is_rejected = kept.is_rejected or not verdict.passed
+}
+
+// Counts the time that a test took to fail on the latest item, if there's a budget. It returns that
+// cost, since a claim can only add up a function's results.
+pub fn charge_failure(edit budget: Budget?, cost: Cost) -> ignorable Cost {
+  if edit budget is some(kept) { kept.spend(cost) }
+  cost
+}
+
+inline fn Budget.spend(edit self, cost: Cost) {
+  if @is_rejected { @figures.overhead += cost } else { @figures.work += cost }
 }

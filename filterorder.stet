@@ -11,7 +11,9 @@ pub module
 part proofs/setup
 
 import bitset { BitSet }
-import ./budget { Budget, cost_of, has_charged, is_between_items, work_of }
+import ./budget {
+  Budget, charge_failure, cost_of, failure_cost, has_charged, is_between_items, work_with_failure,
+}
 import ./greedy
 import ./precedence { is_allowed }
 import ./runner { all_pass, ask, is_what_tests_said, verdicts_given }
@@ -199,8 +201,9 @@ spec fn Chain.has_counted_item(self, earlier: Chain<Name>, is_held_back: Bool) -
   if earlier.figures() is some(before) {
     @figures() is some(after)
       and after.items == before.items + 1
-      and after.work == before.work + work_of(verdicts)
-      and after.work + after.overhead == before.work + before.overhead + cost_of(verdicts)
+      and after.work == before.work + work_with_failure(verdicts, failure_cost())
+      and after.work + after.overhead
+        == before.work + before.overhead + cost_of(verdicts) + failure_cost()
       and after.held_back == before.held_back + Int(is_held_back)
   } else {
     @figures() is none
@@ -485,6 +488,7 @@ pub inline fn Chain.passes<Name: Equal + Copy + Owned, E>(
   claim @samples_begun == old @samples_begun + Int((old self).samples_item())
   claim @has_counted_item(old self, (old self).holds_item_back())
   claim if (old self).is_over_budget() { @figures()?.overhead == (old self).figures()?.overhead }
+  claim charge_failure never called
 
   route = @admit()
   @judge(route, () => none, run)
@@ -492,7 +496,7 @@ pub inline fn Chain.passes<Name: Equal + Copy + Owned, E>(
 
 // Like `passes`, but a test's cost is the time that it takes, in microseconds. Pass
 // `() => Clock.monotonic()` for `now`, which is only called for sampled items unless there's a
-// budget.
+// budget. A budget also counts the time that a test takes to fail.
 pub inline fn Chain.passes_timed<Name: Equal + Copy + Owned, E>(
   edit self,
   now: fn() -> MonotonicTime,
@@ -507,6 +511,7 @@ pub inline fn Chain.passes_timed<Name: Equal + Copy + Owned, E>(
   claim @samples_begun == old @samples_begun + Int((old self).samples_item())
   claim @has_counted_item(old self, (old self).holds_item_back())
   claim if (old self).is_over_budget() { @figures()?.overhead == (old self).figures()?.overhead }
+  claim fails or charge_failure never called
 
   route = @admit()
   @judge(route, () => now(), name => Verdict { passed: run(name), cost: 0 })
@@ -526,6 +531,7 @@ pub fn Chain.sample<Name: Equal + Copy + Owned, E>(
   claim Chain.judge.calls.size <= 1
   claim @samples_begun == old @samples_begun + 1
   claim @has_counted_item(old self, false)
+  claim charge_failure never called
 
   if edit @budget is some(kept) { kept.begin_item() }
   @judge(:sampled, () => none, run)
@@ -569,11 +575,7 @@ inline fn Chain.judge<Name: Equal + Copy + Owned, E>(
   claim (succeeds and result) == all_pass(@tests, run)
 
   // A test only runs after its prerequisites have passed, and never runs twice.
-  claim before ask<Name>(test) {
-    every needed in (old @needs)[test] {
-      any ask<Name>(asked) returned verdict { asked == needed and verdict.passed }
-    }
-  }
+  claim before ask<Name>(test) { runner.is_unlocked<Name>(test, old @needs) }
 
   claim before ask<Name>(test) {
     every ask<Name>(earlier) returned _ { earlier != test }
@@ -589,7 +591,7 @@ inline fn Chain.judge<Name: Equal + Copy + Owned, E>(
   claim @samples_begun == old @samples_begun + Int(route is :sampled)
   claim route is :sampled or @owes_review == old @owes_review
   claim @keeps_or_improves(old self)
-  claim has_charged(old @budget, @budget, verdicts_given<Name>())
+  claim has_charged(old @budget, @budget, verdicts_given<Name>(), failure_cost())
   claim route is :sampled or @figures()?.overhead == (old self).figures()?.overhead
 
   prove all_pass(@current_names, run) == all_pass(@tests, run)
@@ -626,12 +628,9 @@ simd fn Chain.judge_sample<Name: Equal + Copy + Owned, E>(
   claim (succeeds and result) == all_pass(old @current_names, run)
   claim if fails { @has_learned_nothing(old self) } else { @has_recorded_item(old self) }
   claim @samples_begun == old @samples_begun + 1
-  claim has_charged(old @budget, @budget, verdicts_given<Name>())
+  claim has_charged(old @budget, @budget, verdicts_given<Name>(), failure_cost())
 
-  // This comes first, since a test may fail.
-  @samples_begun += 1
-  if @samples_begun == @options.quick_start { @owes_review = true }
-
+  @begin_sample()
   passed = if @budget is none {
     var no_budget: Budget? = none  // As in `judge`, this saves a test for each verdict.
     runner.all_runnable(@current, @current_names, @needs, edit @scratch, edit no_budget, now, run)
@@ -641,6 +640,12 @@ simd fn Chain.judge_sample<Name: Equal + Copy + Owned, E>(
 
   @record()
   passed
+}
+
+// This comes before the item's tests, so that a sample uses up the quick start even if one fails.
+fn Chain.begin_sample(edit self) {
+  @samples_begun += 1
+  if @samples_begun == @options.quick_start { @owes_review = true }
 }
 
 fn Chain.record(edit self) {

@@ -1,12 +1,12 @@
 // Runs the user's tests on one item.
 
-import ./budget { Budget, charge, has_charged, is_between_items }
+import ./budget { Budget, charge, charge_failure, failure_cost, has_charged, is_between_items }
 import ./precedence { is_allowed }
-import ./sample { Sample, Verdict, is_blocked, skipped }
+import ./sample { Cost, Sample, Verdict, is_blocked, skipped }
 
 // Every test is run through here, so that claims can say when one may run. `_test` is its position
 // in the user's list, and is only there for them. If `now` gives a time, the test's cost is how
-// long it took.
+// long it took, and a budget is charged that even if the test fails.
 pub inline fn ask<Name, E>(
   _test: Size,
   name: Name,
@@ -16,16 +16,32 @@ pub inline fn ask<Name, E>(
 ) -> Verdict fails E {
   claim begin_test.calls.size == 1
   claim if succeeds { charge(verdict: result) called }
+  claim if fails and budget is not none {
+    last time_since returned time and failure_cost() == (time else 0)
+  }
 
   start = begin_test(now)
-  var verdict = run(name)
-  if start is some(before) and now() is some(after) { verdict.cost = (after - before).micros() }
+  var verdict = run(name) catch error {
+    if budget is not none and time_since(start, now) is some(cost) {
+      charge_failure(edit budget, cost)
+    }
+
+    fail error
+  }
+
+  if time_since(start, now) is some(cost) { verdict.cost = cost }
   charge(edit budget, verdict)
   verdict
 }
 
 // A claim can't count an `ask` that's still running, so it counts these.
 inline fn begin_test(now: fn() -> MonotonicTime?) -> MonotonicTime? { now() }
+
+inline fn time_since(start: MonotonicTime?, now: fn() -> MonotonicTime?) -> Cost? {
+  before = try start
+  after = try now()
+  (after - before).micros()
+}
 
 spec fn asks_by_name<Name>(order: [Size], names: [Name]) -> Bool {
   (every ask<Name>(test, name) returned _ { is_named(order, names, test, name) })
@@ -35,6 +51,13 @@ spec fn asks_by_name<Name>(order: [Size], names: [Name]) -> Bool {
 spec fn is_named<Name>(order: [Size], names: [Name], test: Size, name: Name) -> Bool {
   any at, listed in order {
     listed == test and at < names.size and identical(name, names[at])
+  }
+}
+
+// Each of the test's prerequisites has run, and has passed the item.
+pub spec fn is_unlocked<Name>(test: Size, needs: [List<Size>]) -> Bool {
+  test < needs.size and every needed in needs[test] {
+    any ask<Name>(asked) returned verdict { asked == needed and verdict.passed }
   }
 }
 
@@ -78,14 +101,10 @@ pub inline fn until_rejected<Name, E>(
   require names.size == order.size
   claim asks_by_name(order, names)
   claim budget?.percent == (old budget)?.percent
-  claim has_charged(old budget, budget, verdicts_given<Name>())
+  claim has_charged(old budget, budget, verdicts_given<Name>(), failure_cost())
+  claim fails or charge_failure never called
   claim fails == ask<Name> failed _
-  claim before ask<Name>(test) {
-    every needed in needs[test] {
-      any ask<Name>(asked) returned verdict { asked == needed and verdict.passed }
-    }
-  }
-
+  claim before ask<Name>(test) { is_unlocked<Name>(test, needs) }
   claim before ask<Name>(test) { ask<Name>(test) never called }
 
   claim before ask<Name> {
@@ -103,7 +122,8 @@ pub inline fn until_rejected<Name, E>(
   for at in 1..names.size {
     invariant is_between_items(budget)
       and budget?.figures.overhead == (old budget)?.figures.overhead
-    invariant has_charged(old budget, budget, verdicts_given<Name>())
+    invariant has_charged(old budget, budget, verdicts_given<Name>(), 0)
+    invariant charge_failure never called
     invariant identical(name, names[at - 1])  // That's the test which this pass runs.
     invariant every ask<Name>(asked) returned _ { order[..at - 1].has(asked) }
     invariant every done in order[..at - 1] {
@@ -135,14 +155,10 @@ pub inline fn all_runnable<Name, E>(
   claim sample.bytes.size == needs.size
   claim asks_by_name(order, names)
   claim budget?.percent == (old budget)?.percent
-  claim has_charged(old budget, budget, verdicts_given<Name>())
+  claim has_charged(old budget, budget, verdicts_given<Name>(), failure_cost())
+  claim fails or charge_failure never called
   claim fails == ask<Name> failed _
-  claim before ask<Name>(test) {
-    every needed in needs[test] {
-      any ask<Name>(asked) returned verdict { asked == needed and verdict.passed }
-    }
-  }
-
+  claim before ask<Name>(test) { is_unlocked<Name>(test, needs) }
   claim before ask<Name>(test) {
     every ask<Name>(earlier) returned _ { earlier != test }
   }
@@ -155,7 +171,8 @@ pub inline fn all_runnable<Name, E>(
   var passed = true
   for at, test in order {
     invariant sample.bytes.size == needs.size
-    invariant has_charged(old budget, budget, verdicts_given<Name>())
+    invariant has_charged(old budget, budget, verdicts_given<Name>(), 0)
+    invariant charge_failure never called
     invariant every ask<Name>(asked) returned verdict {
       asked < needs.size and order[..at].has(asked) and sample.verdict(asked) == verdict
     }

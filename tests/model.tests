@@ -192,7 +192,12 @@ test "timed tests run just as they would if they reported their times as costs" 
       name => {
         test = name.to_int() else panic("each name is a number")
         timed_ran.push(test)
-        Stopwatch.advance(item[test].cost * 1us)
+
+        // A budget would count a failure's time, which the other chain has no way to report.
+        if test != breaks or options.budget_percent is none {
+          Stopwatch.advance(item[test].cost * 1us)
+        }
+
         if test == breaks { fail Broken {} }
         item[test].passed
       },
