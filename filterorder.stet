@@ -155,6 +155,9 @@ pub spec fn Chain.has_rule(self, rule: Prerequisite<Name>) -> Bool {
   lists_rule(@tests, @needs, rule)
 }
 
+// How many items the chain has begun to sample, whether or not their calls failed.
+pub spec fn Chain.begun_count(self) -> Int { @samples_begun }
+
 spec fn lists_rule<Name: Equal + Copy + Owned>(
   tests: [Name],
   needs: [List<Size>],

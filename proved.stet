@@ -4,6 +4,7 @@ import ./filterorder { Chain, Figures, Options, Prerequisite, Verdict }
 import ./precedence { is_allowed }
 import ./runner
 import ./sample { is_blocked }
+import ./schedule { Schedule }
 import ./window { cost_on_item, cost_on_samples }
 
 // A test without side effects always gives an item the same verdict, so a table stands for any set
@@ -132,6 +133,30 @@ fn figures_of(chain: Chain<Int>) -> Figures { chain.figures() else panic("there'
 spec fn is_within_budget(figures: Figures, one_item: i128, options: Options) -> Bool {
   options.budget_percent is some(percent)
     and 100 * (figures.overhead - one_item) <= percent * figures.work
+}
+
+// However many calls fail, a quick start of N begins at most N samples that weren't drawn.
+pub fn quick_start_ends(
+  tests: [Int],
+  prerequisites: [Prerequisite<Int>],
+  options: Options,
+  calls: [Call],
+) {
+  claim before Chain<Int>.judge_sample {
+    Chain.judge_sample.calls.size < options.quick_start or last Schedule.advance returned true
+  }
+
+  var chain = Chain.new(tests, prerequisites, options)
+  for call in calls {
+    invariant chain.begun_count() == Chain.judge_sample.calls.size
+
+    _ = match call {
+      :costed(item) => chain.passes(name => item.verdict(name))
+      :timed(item) => chain.passes_timed(() => Clock.monotonic(), name => item.verdict(name).passed)
+    } catch _ {
+      false
+    }
+  }
 }
 
 // A sample says what each test would say about the item, apart from the tests that couldn't run.
