@@ -1,0 +1,5 @@
+#!/bin/sh
+# Fails if a review stalls. A script in Stet isn't optimized, so this builds the programs to time.
+set -e
+stet build bench/stalls.stet -o tmp/stalls
+tmp/stalls
