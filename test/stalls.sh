@@ -3,3 +3,5 @@
 set -e
 stet build bench/stalls.stet -o tmp/stalls
 tmp/stalls
+stet build bench/shapes.stet -o tmp/shapes
+tmp/shapes 1000 9
