@@ -15,6 +15,7 @@ import ./budget {
   Budget, charge_failure, cost_of, failure_cost, has_charged, is_between_items, work_with_failure,
 }
 import ./greedy
+import ./lineage { Lineage, find_lineages }
 import ./precedence { is_allowed }
 import ./runner { all_pass, ask, is_what_tests_said, verdicts_given }
 import ./sample { Sample }
@@ -106,6 +107,7 @@ pub type Chain<Name: Equal + Copy + Owned> {
   pub readonly tests: List<Name>,  // These stay as the user listed them.
   needs: List<List<Size>>,
   ancestors: List<BitSet>,   // Each test's prerequisites, with theirs too.
+  lineages: List<Lineage>,   // The same, in a form whose costs are quick to add up.
   relatives: List<BitSet?>,  // For each test that's shared, those that could be in its group.
   current: List<Size>,
   current_names: List<Name>,  // Looking each one up as an item runs would take 8% longer.
@@ -319,6 +321,7 @@ pub fn Chain.new(
   Chain {
     tests: copy tests,
     needs,
+    lineages: find_lineages(needs, ancestors),
     relatives: find_relatives(needs, ancestors),
     ancestors,
     current_names: current.map(test => tests[test]),
@@ -670,8 +673,9 @@ fn Chain.review(edit self) {
   // Most proposals wouldn't save enough, and the limit ends those after their first few tests.
   var accepted = @window.select_all()
   limit = @window.replay(@current, edit accepted) * (100 - @options.min_saving_percent) / 100
-  proposed =
-    greedy.propose(@current, @needs, @ancestors, @relatives, @window, accepted, limit) else return
+  proposed = greedy.propose(
+    @current, @needs, @ancestors, @lineages, @relatives, @window, accepted, limit,
+  ) else return
   _ = @switch_if_worthwhile(proposed)
 }
 

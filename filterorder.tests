@@ -34,7 +34,6 @@ test "a list is accepted exactly when some order keeps its rules, and gains no r
   expect can_be_kept and chain.needs.sum(direct => direct.size) == rules.size
 }
 
-// Otherwise the test would count as having several, and those make reviews slow.
 test "a prerequisite that's declared twice is kept once" {
   expect Chain.new(Check.all, parse_first + parse_first).needs == [[], [0], []]
 }
@@ -173,6 +172,7 @@ test "a greedy order that would cost more isn't adopted" {
     chain.current,
     chain.needs,
     chain.ancestors,
+    chain.lineages,
     chain.relatives,
     chain.window,
     Selection.new(),

@@ -11,6 +11,8 @@
 // goes on to take in the tests that need it, for as long as that raises its score.
 
 import bitset { BitSet }
+import masks
+import ./lineage { Lineage }
 import ./precedence { is_allowed, moving_up_is_allowed }
 import ./window { Score, Selection, Window }
 
@@ -100,29 +102,41 @@ inline fn Tally.drop_stopped(edit self, window: Window, stopper: Size, waiting: 
 }
 
 // A test's prerequisites are all ahead of it in `waiting`, so their group costs are known in time.
-inline fn Tally.add_up_groups(
-  edit self,
-  waiting: [Size],
-  needs: [List<Size>],
-  ancestors: [BitSet],
-) {
+inline fn Tally.add_up_groups(edit self, waiting: [Size], lineages: [Lineage]) {
   edit standings = @standings[..]
-  var others = BitSet.new()
+  var family: Size? = none, family_cost: i128 = 0
   for test in waiting {
     var cost = standings[test].own.cost
-    match needs[test] {
-      [] => {}
-      [only] => cost += standings[only].group_cost
-      else => {
-        others.clear()
-        others.add_all(ancestors[test])
-        others.remove_all(@placed)
-        others.each_in(0, standings.size, other => { cost += standings[other].own.cost })
+    match lineages[test] {
+      :nothing => {}
+      :through(base) => cost += standings[base].group_cost
+      :joined(join) => {
+        if family != join.family {
+          family = join.family
+          family_cost = standings[join.base].group_cost + own_costs(standings, join.rest, @placed)
+        }
+
+        cost += family_cost
       }
     }
 
     standings[test].group_cost = cost
   }
+}
+
+// What these tests cost themselves. Those that are placed cost nothing, so they're skipped.
+inline fn own_costs(standings: [Standing], tests: BitSet, placed: BitSet) -> i128 {
+  placed_words = placed.key()
+  var cost: i128 = 0
+  for at, word in tests.key() {
+    var bits = if at < placed_words.size { word & ~placed_words[at] } else { word }
+    while bits != 0 {
+      cost += standings[64 * at + masks.first_set_bit(bits)].own.cost
+      bits = masks.clear_first_set_bit(bits)
+    }
+  }
+
+  cost
 }
 
 // The most survivors that this shared test's group could stop. Each test that needs it counts the
@@ -152,8 +166,8 @@ simd fn Tally.grow_group(
   relatives: BitSet,
   to_beat: Score,
   waiting: [Size],
-  needs: [List<Size>],
   ancestors: [BitSet],
+  lineages: [Lineage],
   window: Window,
 ) -> Score {
   var score = @standings[shared].group()
@@ -171,7 +185,7 @@ simd fn Tally.grow_group(
 
     // A test is skipped on the samples that its prerequisites stop, so this drops theirs too.
     trial.drop_stopped(window, joiner, outside)
-    trial.add_up_groups(outside, needs, ancestors)
+    trial.add_up_groups(outside, lineages)
 
     var gain = Score {}
     for test in outside {
@@ -237,6 +251,7 @@ pub simd fn propose(
   current: [Size],
   needs: [List<Size>],
   ancestors: [BitSet],
+  lineages: [Lineage],
   relatives: [BitSet?],
   window: Window,
   take accepted: Selection,
@@ -257,13 +272,13 @@ pub simd fn propose(
     invariant is_allowed(order + waiting, needs)  // So it can stop after any test.
     decreases waiting.size
 
-    tally.add_up_groups(waiting, needs, ancestors)
+    tally.add_up_groups(waiting, lineages)
 
     // A chain with no shared test gets its own copy of the search, which never looks for one.
     at = if has_shared {
       find_next(waiting, ancestors, (test, to_beat) => {
         set = relatives[test] else return tally.standings[test].group()
-        tally.grow_group(test, set, to_beat, waiting, needs, ancestors, window)
+        tally.grow_group(test, set, to_beat, waiting, ancestors, lineages, window)
       })
     } else {
       find_next(waiting, ancestors, (test, _) => tally.standings[test].group())

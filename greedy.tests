@@ -1,4 +1,5 @@
 import random
+import ./lineage { find_lineages }
 import ./plain { plain_cost, plain_propose }
 import ./sample { Verdict, sample_of, skipped }
 import ./sharing { find_relatives }
@@ -19,7 +20,9 @@ fn proposal(
   var accepted = window.select_all()
   _ = window.replay(current, edit accepted)
   ancestors = all_prerequisites(current, needs)
-  propose(current, needs, ancestors, find_relatives(needs, ancestors), window, accepted, limit)
+  lineages = find_lineages(needs, ancestors)
+  relatives = find_relatives(needs, ancestors)
+  propose(current, needs, ancestors, lineages, relatives, window, accepted, limit)
 }
 
 // Each row is a sample with a letter for each test: x if it rejected the item, . if it passed it,
@@ -221,8 +224,17 @@ fn choose_on_tree(seed: Int, test_count: TreeSize, join_count: JoinCount) {
   window = window_of(samples, test_count)
   ancestors = all_prerequisites(tests, needs)
   unshared: List<BitSet?> = List.filled(test_count, none)
-  expect propose(tests, needs, ancestors, unshared, window, Selection.new(), i128.max_value())
-    is not none
+  lineages = find_lineages(needs, ancestors)
+  expect propose(
+    tests,
+    needs,
+    ancestors,
+    lineages,
+    unshared,
+    window,
+    Selection.new(),
+    i128.max_value(),
+  ) is not none
 }
 
 test "lines and trees of prerequisites get the plain proposal, in few passes" (
