@@ -151,15 +151,26 @@ inline fn Tally.most_stopped(self, shared: Size, relatives: BitSet, ancestors: [
   min(most, @survivors.count())
 }
 
-// A group's cost never falls as it grows, so at best it stops `most` for what it costs now.
-fn could_beat(score: Score, most: Int, other: Score) -> Bool {
-  beats(Score { stopped: most, cost: score.cost }, other)
+// A candidate can only join if it stops a survivor that the shared test doesn't. This returns those
+// that do, with the shared test and all of their waiting prerequisites.
+inline fn Tally.could_join(self, shared: Size, waiting: [Size], ancestors: [BitSet]) -> List<Size> {
+  own = @standings[shared].own.stopped
+  var tests = BitSet.new()
+  for test in reverse waiting {
+    is_useful = @standings[test].own.stopped > own and ancestors[test].has(shared)
+    if (is_useful or test == shared) and tests.add(test) { tests.add_all(ancestors[test]) }
+  }
+
+  waiting.filter(test => tests.has(test))
 }
 
-// Returns a shared test's score. Its group starts with the prerequisites that it waits for, and the
+// What's known of the score that a shared test's group grows to.
+type Growth = unknown | at_most(Score) | exactly(Score)
+
+// Finds a shared test's score. Its group starts with the prerequisites that it waits for, and the
 // best of the tests that need it keep joining, each with its own, while that raises the score.
 //
-// Once it's sure not to beat `to_beat`, it gives up and returns the score so far.
+// Once it's sure not to beat `to_beat`, it gives up.
 simd fn Tally.grow_group(
   self,
   shared: Size,
@@ -169,13 +180,15 @@ simd fn Tally.grow_group(
   ancestors: [BitSet],
   lineages: [Lineage],
   window: Window,
-) -> Score {
+) -> Growth {
   var score = @standings[shared].group()
-  most = @most_stopped(shared, relatives, ancestors)
-  if not could_beat(score, most, to_beat) { return score }
+
+  // A group's cost never falls as it grows, so at best it stops the most for what it costs now.
+  var bound = Score { stopped: @most_stopped(shared, relatives, ancestors), cost: score.cost }
+  if not beats(bound, to_beat) { return :at_most(bound) }
 
   // The members are placed in a copy of the tally, so no test or sample can count twice.
-  var trial = copy self, outside = waiting.filter(test => relatives.has(test)), joiner = shared
+  var trial = copy self, outside = @could_join(shared, waiting, ancestors), joiner = shared
   loop {
     for test in outside {
       if test == joiner or ancestors[joiner].has(test) { trial.place(test) }
@@ -196,9 +209,22 @@ simd fn Tally.grow_group(
     }
 
     joined = Score { stopped: score.stopped + gain.stopped, cost: score.cost + gain.cost }
-    if not beats(joined, score) { return score }
+    if not beats(joined, score) { return :exactly(score) }
     score = joined
-    if not could_beat(score, most, to_beat) { return score }
+    bound.cost = score.cost
+    if not beats(bound, to_beat) { return :at_most(bound) }
+  }
+}
+
+// Returns a shared test's score if it beats `to_beat`, and otherwise any score that doesn't. A
+// search may ask many times, so a group that's needed again after it gave up is grown to the end.
+inline fn Growth.score(edit self, to_beat: Score, grow: fn(Score) -> Growth) -> Score {
+  loop {
+    match self {
+      :unknown => self = grow(to_beat)
+      :at_most(bound) if beats(bound, to_beat) => self = grow(Score {})
+      :at_most(score) | :exactly(score) => return score
+    }
   }
 }
 
@@ -266,6 +292,7 @@ pub simd fn propose(
 
   var order = List<Size>(), waiting = copy current, tally = Tally.new(window)
   has_shared = relatives.any(set => set is not none)
+  var growths = List.filled(if has_shared { needs.size } else { 0 }, Growth.unknown)
 
   // Once no test stops a survivor, the rest all tie.
   while waiting.any(test => tally.standings[test].own.stopped > 0) {
@@ -278,7 +305,9 @@ pub simd fn propose(
     at = if has_shared {
       find_next(waiting, ancestors, (test, to_beat) => {
         set = relatives[test] else return tally.standings[test].group()
-        tally.grow_group(test, set, to_beat, waiting, ancestors, lineages, window)
+        growths[test].score(to_beat, target => {
+          tally.grow_group(test, set, target, waiting, ancestors, lineages, window)
+        })
       })
     } else {
       find_next(waiting, ancestors, (test, _) => tally.standings[test].group())
@@ -288,6 +317,16 @@ pub simd fn propose(
     next = waiting.remove(at)
     least_cost += tally.standings[next].own.cost - window.score(next, accepted).cost
     if least_cost > limit { return none }
+
+    // A group would grow the same way again, unless it has lost a relative or a survivor.
+    if has_shared {
+      stops_any = tally.standings[next].own.stopped > 0
+      for test in waiting {
+        if relatives[test] is some(set) and (stops_any or set.has(next)) {
+          growths[test] = :unknown
+        }
+      }
+    }
 
     order.push(next)
     tally.place(next)
