@@ -19,6 +19,7 @@
 13. Handing over an order leaves the chain exactly as it was if the list is refused, or if the call says that the order didn't change.
 14. A chain that's never handed an order behaves as if that call didn't exist, and is no slower.
 15. A quick start of N never makes the chain begin to sample more than N items that weren't drawn or requested, however many calls fail.
+16. The limit on growing groups never depends on the clock, and never affects a chain that has at most 100 tests, or at most three shared ones.
 
 ## Other rules
 - The first order is the user's list, except that a test waits until its prerequisites are in.
@@ -28,6 +29,7 @@
   2. The candidates are the waiting tests outside the group that need the shared test, directly or through others. Each is scored with its waiting prerequisites that aren't in the group, on the samples that survive both the placed tests and the group.
   3. The best candidate, or the earliest in the current order of those that tie, joins with those prerequisites if that raises what the group rejects for its cost. Each test is paid for once, and each rejected sample counts once.
   4. This repeats until the best candidate wouldn't raise the score, or none is left.
+- A shared test's group doesn't grow while the limit in README.md holds it back. Its relatives are counted over the whole chain, whether or not they've been placed.
 - A group is only a way to score. Tests are placed one at a time, so another test may come between its members.
 - Tests that the window can't tell apart keep their current order. That includes those that reject none of the survivors, whatever they cost.
 - A saving of exactly `min_saving_percent` is enough, but a saving of nothing never is.

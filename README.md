@@ -141,6 +141,8 @@ A test is *shared* if two or more different tests declare it as a prerequisite, 
 
 So checks that reject different items add up, those that reject the same items don't, and a dear check doesn't hold the others back. A group is only a way to score. Tests are still placed one at a time, so another may come between its members.
 
+**In a large chain, only so many overlapping groups grow at a time.** A shared test's *relatives* are the tests that need it, directly or through others, and all of their prerequisites, including itself. If it has r of them, its limit is 1,000,000 / r², rounded down, and at least 3. While that many of its relatives are shared tests that wait ahead of it in the current order, its group doesn't grow, and it's scored like a test that isn't shared. So if 900 checks each need the same 100 loaders, the first three loaders that are waiting grow their groups. This never affects a chain with at most 100 tests, or with at most three shared ones.
+
 ## Speed and memory
 bench/main.stet runs two streams whose tests take about 3 ns each. On one core of a recent Xeon, 100 million records through 12 tests take about 2.6 s, and 10 million through 200 about 1 s. Most of that is the tests themselves, and the branches on their verdicts. Samples and reviews are about an eighth of the first, and a quarter of the second.
 

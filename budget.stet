@@ -95,7 +95,7 @@ pub inline fn charge(edit budget: Budget?, verdict: Verdict) {
 }
 
 // Counts the time that a test took to fail on the latest item, if there's a budget. It returns that
-// cost, since a claim can only add up a function's results.
+// cost, which is only there for the claims.
 pub fn charge_failure(edit budget: Budget?, cost: Cost) -> ignorable Cost {
   if edit budget is some(kept) { kept.spend(cost) }
   cost

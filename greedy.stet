@@ -8,7 +8,8 @@
 // still waits for, and if that group is the best, one of those goes next.
 //
 // Several tests may only repay a prerequisite between them. So the group of a test that's shared
-// goes on to take in the tests that need it, for as long as that raises its score.
+// goes on to take in the tests that need it, for as long as that raises its score. Where many large
+// groups overlap, only the first few grow at a time, or a review could take minutes.
 
 import bitset { BitSet }
 import masks
@@ -74,7 +75,7 @@ type Tally {
   standings: List<Standing>,
   survivors: Selection,
   placed: BitSet = BitSet.new(),
-  stopped: Selection = Selection.new(),  // This is only kept so that its memory is reused.
+  stopped: Selection = Selection.new(),  // Those that the latest test took from the survivors.
 }
 
 inline fn Tally.new(window: Window) -> Tally {
@@ -151,21 +152,28 @@ inline fn Tally.most_stopped(self, shared: Size, relatives: BitSet, ancestors: [
   min(most, @survivors.count())
 }
 
-// A candidate can only join if it stops a survivor that the shared test doesn't. This returns those
-// that do, with the shared test and all of their waiting prerequisites.
-inline fn Tally.could_join(self, shared: Size, waiting: [Size], ancestors: [BitSet]) -> List<Size> {
+// With fewer relatives than this, looking for the useless ones takes longer than scoring them.
+const many_relatives = 32
+
+// A candidate can only join if it stops a survivor that the shared test doesn't. This keeps those
+// that do, with the shared test and all of their prerequisites.
+inline fn Tally.drop_useless(self, shared: Size, edit tests: List<Size>, ancestors: [BitSet]) {
   own = @standings[shared].own.stopped
-  var tests = BitSet.new()
-  for test in reverse waiting {
+  var kept = BitSet.new()
+  for test in reverse tests {
     is_useful = @standings[test].own.stopped > own and ancestors[test].has(shared)
-    if (is_useful or test == shared) and tests.add(test) { tests.add_all(ancestors[test]) }
+    if (is_useful or test == shared) and kept.add(test) { kept.add_all(ancestors[test]) }
   }
 
-  waiting.filter(test => tests.has(test))
+  tests.retain(test => kept.has(test))
 }
 
 // What's known of the score that a shared test's group grows to.
-type Growth = unknown | at_most(Score) | exactly(Score)
+type Growth =
+  | crowded(Size)  // It can't grow until this many more of the shared relatives ahead are placed.
+  | unknown
+  | at_most(Score)
+  | exactly(Score)
 
 // Finds a shared test's score. Its group starts with the prerequisites that it waits for, and the
 // best of the tests that need it keep joining, each with its own, while that raises the score.
@@ -188,13 +196,15 @@ simd fn Tally.grow_group(
   if not beats(bound, to_beat) { return :at_most(bound) }
 
   // The members are placed in a copy of the tally, so no test or sample can count twice.
-  var trial = copy self, outside = @could_join(shared, waiting, ancestors), joiner = shared
+  var trial = copy self, outside = waiting.filter(test => relatives.has(test)), joiner = shared
+  if outside.size >= many_relatives { @drop_useless(shared, edit outside, ancestors) }
   loop {
-    for test in outside {
-      if test == joiner or ancestors[joiner].has(test) { trial.place(test) }
-    }
-
-    outside.retain(test => not trial.placed.has(test))
+    needed = ancestors[joiner]
+    outside.retain(test => {
+      joins = test == joiner or needed.has(test)
+      if joins { trial.place(test) }
+      not joins
+    })
 
     // A test is skipped on the samples that its prerequisites stop, so this drops theirs too.
     trial.drop_stopped(window, joiner, outside)
@@ -218,14 +228,59 @@ simd fn Tally.grow_group(
 
 // Returns a shared test's score if it beats `to_beat`, and otherwise any score that doesn't. A
 // search may ask many times, so a group that's needed again after it gave up is grown to the end.
-inline fn Growth.score(edit self, to_beat: Score, grow: fn(Score) -> Growth) -> Score {
+//
+// It returns none if the group may not grow yet.
+inline fn Growth.score(edit self, to_beat: Score, grow: fn(Score) -> Growth) -> Score? {
   loop {
     match self {
+      :crowded(_) => return none
       :unknown => self = grow(to_beat)
       :at_most(bound) if beats(bound, to_beat) => self = grow(Score {})
       :at_most(score) | :exactly(score) => return score
     }
   }
+}
+
+// Growing a group takes up to the square of the number of its relatives, and the groups that
+// overlap share this much. It's enough for 100 groups of 100 tests.
+const growth_allowance = 1_000_000
+
+// This many of them may grow however large they are.
+const fewest_groups = 3
+
+// The shared tests that are waiting, in the current order, and what's known of each one's group.
+type Groups { waiting: List<Size> = [], growths: List<Growth> = [] }
+
+inline fn Groups.new(current: [Size], relatives: [BitSet?], allowance: Size) -> Groups {
+  var groups = Groups { growths: List.filled(relatives.size, Growth.unknown) }, ahead = BitSet.new()
+  for test in current {
+    set = relatives[test] else continue
+    excess = set.count_shared(ahead) + 1 - max(fewest_groups, allowance / set.count().pow(2))
+    if excess > 0 { groups.growths[test] = :crowded(excess) }
+    groups.waiting.push(test)
+    ahead.add(test)
+  }
+
+  groups
+}
+
+inline fn Groups.place(edit self, placed: Size, has_lost_survivors: Bool, relatives: [BitSet?]) {
+  var is_behind = false
+  for test in @waiting {
+    set = relatives[test] else panic("a shared test has relatives")
+    match @growths[test] {
+      :crowded(excess) => if is_behind and set.has(placed) {
+        @growths[test] = if excess == 1 { :unknown } else { :crowded(excess - 1) }
+      }
+
+      // A group would grow the same way again, unless it has lost a survivor or a relative.
+      else => if has_lost_survivors or set.has(placed) { @growths[test] = :unknown }
+    }
+
+    if test == placed { is_behind = true }
+  }
+
+  if is_behind { @waiting.retain(test => test != placed) }
 }
 
 // Returns the position of the best group that's eligible, or of the first of those that tie.
@@ -282,6 +337,7 @@ pub simd fn propose(
   window: Window,
   take accepted: Selection,
   limit: i128,
+  allowance: Size = growth_allowance,
 ) -> List<Size>? {
   proved require is_allowed(current, needs) and are_ancestors(ancestors, needs)
   claim if result is some(proposed) { is_allowed(proposed, needs) }
@@ -292,7 +348,7 @@ pub simd fn propose(
 
   var order = List<Size>(), waiting = copy current, tally = Tally.new(window)
   has_shared = relatives.any(set => set is not none)
-  var growths = List.filled(if has_shared { needs.size } else { 0 }, Growth.unknown)
+  var groups = if has_shared { Groups.new(current, relatives, allowance) } else { Groups {} }
 
   // Once no test stops a survivor, the rest all tie.
   while waiting.any(test => tally.standings[test].own.stopped > 0) {
@@ -305,9 +361,11 @@ pub simd fn propose(
     at = if has_shared {
       find_next(waiting, ancestors, (test, to_beat) => {
         set = relatives[test] else return tally.standings[test].group()
-        growths[test].score(to_beat, target => {
+        grown = groups.growths[test].score(to_beat, target => {
           tally.grow_group(test, set, target, waiting, ancestors, lineages, window)
         })
+
+        grown else tally.standings[test].group()
       })
     } else {
       find_next(waiting, ancestors, (test, _) => tally.standings[test].group())
@@ -318,19 +376,10 @@ pub simd fn propose(
     least_cost += tally.standings[next].own.cost - window.score(next, accepted).cost
     if least_cost > limit { return none }
 
-    // A group would grow the same way again, unless it has lost a relative or a survivor.
-    if has_shared {
-      stops_any = tally.standings[next].own.stopped > 0
-      for test in waiting {
-        if relatives[test] is some(set) and (stops_any or set.has(next)) {
-          growths[test] = :unknown
-        }
-      }
-    }
-
     order.push(next)
     tally.place(next)
     tally.drop_stopped(window, next, waiting)
+    groups.place(next, not tally.stopped.is_empty(), relatives)
   }
 
   order + waiting

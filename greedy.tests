@@ -15,6 +15,7 @@ fn proposal(
   needs: [List<Size>],
   samples: [List<Verdict>],
   limit: i128 = i128.max_value(),
+  allowance: Size = growth_allowance,
 ) -> List<Size>? {
   window = window_of(samples, needs.size)
   var accepted = window.select_all()
@@ -22,7 +23,7 @@ fn proposal(
   ancestors = all_prerequisites(current, needs)
   lineages = find_lineages(needs, ancestors)
   relatives = find_relatives(needs, ancestors)
-  propose(current, needs, ancestors, lineages, relatives, window, accepted, limit)
+  propose(current, needs, ancestors, lineages, relatives, window, accepted, limit, allowance)
 }
 
 // Each row is a sample with a letter for each test: x if it rejected the item, . if it passed it,
@@ -182,6 +183,53 @@ test "chains that share many prerequisites get the plain proposal" (seed: Int) {
 
     expect proposal(tests, needs, samples) == plain_propose(tests, needs, samples)
   }
+}
+
+// A small allowance brings the limit on groups within reach of the plain chain.
+test "chains whose groups are limited get the plain proposal" (seed: Int) {
+  var rng = random.new(seed)
+  for _ in 0..5 {
+    tests = List.filled_by(rng.between(8, 22), test => Size(test))
+    (shared_count, density) = (rng.between(4, 12), 0.5 * rng.float())
+    needs = tests.map(test => {
+      chance = if test < shared_count { 0.3 * density } else { density }
+      tests[..min(test, shared_count)].filter(_ => rng.chance(chance))
+    })
+
+    costs = tests.map(test => rng.below(if test < shared_count { 20 } else { 4 }))
+    samples = List.filled_by(rng.between(1, 16), _ => {
+      sample_by(needs, test => Verdict { passed: rng.chance(0.93), cost: costs[test] })
+    })
+
+    allowance = rng.below(6 * tests.size * tests.size)
+    expect proposal(tests, needs, samples, allowance: allowance)
+      == plain_propose(tests, needs, samples, allowance)
+  }
+}
+
+// The list has a lookup, some dear parsers and a cheap one, with two checks behind each. The other
+// tests need every parser, so each parser has `relative_count` relatives. The cheap one only beats
+// the lookup if its group grows.
+fn last_parser_grows(parser_count: Size, relative_count: Size) -> Bool {
+  parsers = List.filled_by(parser_count, at => Size(1 + at))
+  var needs = List.filled(1 + parser_count, List<Size>())
+  for parser in parsers { needs.grow_by(2, [parser]) }
+  cheap_checks = [needs.size - 2, needs.size - 1]
+  needs.grow_by(relative_count - parser_count - 2, parsers)
+  samples = cheap_checks.map(rejecter => sample_by(needs, test => Verdict {
+    passed: test != 0 and test != rejecter,
+    cost: if test < parser_count { 15 } else if test == parser_count { 10 } else { 1 },
+  }))
+
+  proposal(List.filled_by(needs.size, test => Size(test)), needs, samples)?.first() == parser_count
+}
+
+test last_parser_grows {
+  3, 2000 => true
+  4, 500  => true
+  4, 501  => false
+  25, 200 => true
+  26, 200 => false
 }
 
 type TreeSize = Size where 2 <= it <= 40

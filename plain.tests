@@ -214,7 +214,22 @@ fn grown_score(
   }
 }
 
-pub fn plain_propose(current: [Size], needs: [List<Size>], samples: [List<Verdict>]) -> List<Size> {
+// The tests that need this one, directly or through others, and all of their prerequisites.
+fn relatives_of(shared: Size, ancestors: [BitSet]) -> Set<Size> {
+  var relatives = Set<Size>()
+  for test in 0..ancestors.size {
+    if ancestors[test].has(shared) { relatives.extend(ancestors[test].list() + [test]) }
+  }
+
+  relatives
+}
+
+pub fn plain_propose(
+  current: [Size],
+  needs: [List<Size>],
+  samples: [List<Verdict>],
+  allowance: Size = 1_000_000,
+) -> List<Size> {
   var waits_for = List.filled(needs.size, BitSet.new())
   for test in current {
     var set = BitSet.of(needs[test])
@@ -222,15 +237,23 @@ pub fn plain_propose(current: [Size], needs: [List<Size>], samples: [List<Verdic
     waits_for[test] = set
   }
 
+  relatives = List.filled_by(needs.size, test => relatives_of(test, waits_for))
+  shared_tests = Set.of(current.filter(test => needs.count(direct => direct.has(test)) >= 2))
+
   var scores = List.filled(needs.size, Score {}), is_alive = List.filled(samples.size, true)
   for sample in samples { tally(edit scores, sample, 1) }
 
   var order = List<Size>(), waiting = copy current
   while not waiting.is_empty() {
     alive = samples.filter(sample => order.all(test => sample[test].passed))
-    groups = waiting.map(test => {
-      is_shared = needs.count(direct => direct.has(test)) >= 2
-      if is_shared { return grown_score(test, waiting, waits_for, alive) }
+    groups = List.filled_by(waiting.size, at => {
+      test = waiting[at]
+      if shared_tests.has(test) {
+        ahead = waiting[..at].count(other => shared_tests.has(other) and relatives[test].has(other))
+        if ahead < 3 or (ahead + 1) * relatives[test].size.pow(2) <= allowance {
+          return grown_score(test, waiting, waits_for, alive)
+        }
+      }
 
       var group = scores[test]
       for other in waits_for[test].iter() { group.cost += scores[other].cost }

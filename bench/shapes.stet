@@ -31,6 +31,7 @@ type Shape =
   | parser
   | parser_and_line
   | many_parsers
+  | line_then_parsers
   | three_loaders
   | loaders
   | half_loaders
@@ -64,6 +65,8 @@ fn Shape.links(self, first: Size, then: Size, count: Size, edit rng: random.Rng)
     :parser => first == 0
     :parser_and_line => first == 0 or then == first + 1
     :many_parsers => first == then / 50 * 50
+    :line_then_parsers => first
+      == if then <= count / 2 { then - 1 } else if then % 4 == 0 { count / 2 } else { then / 4 * 4 }
     :three_loaders => first < 3 <= then
     :loaders => first < count / 5 <= then
     :half_loaders => first < count / 2 <= then
