@@ -148,21 +148,33 @@ bench/main.stet runs two streams whose tests take about 3 ns each. On one core o
 
 A chain with neither a budget nor a quick start is no slower for them, and nor is one whose quick start is over. A budget adds about 8 ns an item with six quick tests, and in `passes_timed` two readings of the clock for each test that runs.
 
-An offer takes under 1 ms with 1,000 tests and the default window, and grows with the square of the number of tests. A chain that gets none pays nothing for the call.
+With 1,000 tests and the default window, an offer takes about 1 ms or less if there are few prerequisites, and 10 to 20 ms if each test needs all of the earlier ones. A chain that gets none pays nothing for the call.
 
 The window takes a byte for each test and sample while every cost is under 128, and another byte for each further 7 bits of the largest cost so far. So 200 tests take 50 KB. Reviews slow down in step with those bytes, so don't report costs in a finer unit than you need. Choosing the items to sample is quickest if `sample_one_in` is a power of two.
 
 A review stops as soon as its order can't save enough. With no shared test, one that runs to the end grows with the square of the number of tests, or with the cube if many of them have several prerequisites. With 1,000 tests, 500 of them in a line, a review takes about 2 to 7 ms.
 
-Shared tests only slow the reviews. Growing a group takes up to the square of the number of tests behind it, and it's done again for each test that's placed ahead of it, so a review with one parser grows at worst with the cube. A group is given up once it can't beat a test that's earlier in the current order, so that's mostly seen when a parser has to move back. bench/review.stet times whole reviews, with the default window:
+Shared tests only slow the reviews. Growing a group takes up to the square of the number of tests behind it, and it's done again whenever a relative, or a test that rejects a survivor, is placed ahead of it, so a review with one parser grows at worst with the cube. A group is given up once it can't beat a test that's earlier in the current order, so that's mostly seen when a parser has to move back. bench/review.stet times whole reviews, with the default window:
 
 | The parser | 200 tests, 100 behind one parser | 1,000 tests, 500 behind one parser |
 |-|-|-|
-| moves to the front | 0.8 ms | 8 ms |
-| stays at the back | 0.8 ms | 6 ms |
-| moves from the front to the back | 9 to 14 ms | 200 ms |
+| moves to the front | 0.3 ms | 3 ms |
+| stays at the back | 0.3 ms | 3 ms |
+| moves from the front to the back | 6 ms | 15 ms |
 
-Shared tests that are behind one another each grow a group over the same tests. That takes a review up to the fourth power, and beyond if many of the tests have several prerequisites. With half of 200 tests nested that way, a review takes about 5 to 60 ms. With half of 1,000 it can take over a second, or over 10 s with several prerequisites each, so raise `review_every` for such a chain.
+Shared tests that are behind one another, or that the same tests need, each grow a group over the same tests, up to the limit above. bench/shapes.stet times one whole review of a full default window, for 30 shapes under 40 mixes of costs and rejections. These are the slowest of those, and the item that brings a review waits for it:
+
+| Prerequisites | 200 tests | 1,000 tests |
+|-|-|-|
+| Stages of ten, where each test needs all of the stage before | 30 ms | 60 ms |
+| Each test needs the two before it, or all before it | 20 ms | 50 ms |
+| Trees, grids and graphs drawn at random | 0.2 s | 0.4 s |
+| Stages of 100 | 0.2 s | 0.6 s |
+| Up to half are loaders, and the others need some or all of them | 0.2 s | 1 s |
+| A quarter are loaders that all the others need, and half are also in stages | 0.2 s | 1.3 s |
+| The same, but that half need one another at random | 0.2 s | 3 s |
+
+The last is the worst that was found. With 100 tests, none took over 30 ms. More tests or a larger window take longer.
 
 ## What's proved
 **Starting a chain**
@@ -197,12 +209,12 @@ Shared tests that are behind one another each grow a group over the same tests. 
 
 ### What's only tested
 These are tested against a model, a plain version of the whole chain and examples:
-- what the first order is, which order a review proposes, including how a shared test's group grows, and that a worthwhile one is adopted at the next review
+- what the first order is, which order a review proposes, including how a shared test's group grows and the limit on that, and that a worthwhile one is adopted at the next review
 - when reviews come, including the one that ends a quick start
 - that an item meets its tests in the sequence that `order()` shows, and how reviews count in `switch_count`
 - which items are drawn and how often, and that neither a budget nor a quick start changes that
 - that the cost which `passes_timed` records and counts in the figures is the time that the test took, and when it reads the clock
-- how the time of a review grows, with no shared test or with one. Nothing tests that time for shared tests that are behind one another, where one review of 1,000 tests can take over a minute (see REVIEWS.md).
+- how the time of a review grows with no shared test or with one, and that none stalls with 1,000 tests in the shapes above
 
 ### What's checked at run time
 A negative cost or an option out of range panics where it's written, and `Cost.of`, `Count.of`, `SampleCount.of` and `Percent.of` check a number from outside. An index or a sum that isn't proved to fit is checked, and would panic sooner than give a wrong answer.
