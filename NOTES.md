@@ -1,7 +1,7 @@
 # Notes
 
 ## Open questions
-**Should an order that you hand over be taken even if it doesn't save enough on the window?** The ticket reads as if every valid list is taken. But rule 4 and SPEC.md only let the order change for a saving, the ticket doesn't lift that, and the order in its cases saves 6.25%. So rule 4 is kept: a valid list that saves too little isn't taken, and the call says that the order didn't change. That means a chain with no samples takes no order, and one worker's order is only taken by another whose own samples bear it out. To have it taken regardless, rule 4 and SPEC.md would have to apply to reviews alone.
+None.
 
 ## Rules that must always hold
 1. Every order has each of my tests exactly once.
@@ -39,7 +39,7 @@
   - *Work* is what each item's tests cost, as they ran, up to and including its first rejection.
   - *Overhead* is what the tests cost that ran after an item's first rejection.
   - *Held back* is how many items weren't sampled because of the budget.
-- The chain is over budget when overhead is more than that percentage of work. Exactly that much isn't over, and unspent budget carries forward without limit.
+- The chain is over budget when overhead is more than that percentage of work. Exactly that much isn't over, and unspent budget carries forward without limit. An overspend is never forgiven.
 - An item that the chain would sample is held back if the chain is over budget as it arrives. It runs like any item that isn't sampled, and isn't made up for. An item that's sampled on request is never held back, but counts in the figures.
 - A sample that has begun is always finished, and an item's own verdicts never decide whether it's sampled.
 - A call that fails adds no sample, but counts in the figures. The tests that gave a verdict count at their cost, and in a timed call the one that failed counts the time that it took. That's overhead if the item was already rejected, and otherwise work. In the other calls it counts nothing.
@@ -47,7 +47,7 @@
 - The *quick start* is a number of samples, 0 by default. Until it's used up, the chain would sample every item, subject to the budget. Each item that the chain begins to sample uses up one, on request or not, and even if its call fails. An item that's held back uses none.
 - A call that fails brings no review. The sample that ends the quick start brings one, or if its call fails, the next sample that's added does, once. So does every `review_every`th sample that's added, counting from the first of all. If both fall on one sample, there's one review.
 - A review uses whatever the window holds, even if it isn't full. Switching doesn't empty it.
-- An order that's handed over is judged at once, by rule 4, on whatever the window holds. If it's taken, that's one switch, and the next item meets the tests in that order. If it isn't, as the current order never is, that's no error, and it isn't kept for later.
+- An order that's handed over is judged at once, by rule 4, on whatever the window holds, so a chain with no samples takes none. If it's taken, that's one switch, and the next item meets the tests in that order. If it isn't, as the current order never is, that's no error, and it isn't kept for later.
 - A list that's handed over is refused if it has a name that isn't a test, repeats a test, leaves one out or puts one before a prerequisite, whatever it would save. The error gives one of its faults, and names the test, or both tests of a declared prerequisite. A prerequisite that isn't in the list counts as left out.
 - Handing over an order isn't an item, a sample or a review, runs no test and uses no draw. It only changes the order and the count of switches. Later reviews treat that order like any other.
 - Names are compared with `==`, so NaN is never a repeat, and neither a prerequisite nor a list that's handed over can name it.

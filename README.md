@@ -105,6 +105,8 @@ An item that would be sampled is held back if, as it arrives, overhead is more t
 
 **A tight budget notices a change later,** since the window fills more slowly and reviews are further apart. The chain above could afford 7 samples in 100,000 items, so it's still in its quick start, which is why every other item counts as held back. It hasn't had a review yet. At 0%, sampling ends for good with the first overhead, except on request.
 
+**An overspend is never forgiven.** One very dear item, such as one that waits for a 30 s timeout, holds sampling back until the work has paid for it. At 5%, that takes 10 minutes of work. You can still sample on request.
+
 Neither option shifts the random choice. Past the quick start, the chain would sample the items that the same seed samples without them.
 
 ## Handing over an order
