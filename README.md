@@ -189,6 +189,7 @@ The last is the worst that was found. With 100 tests, none took over 30 ms. More
 
 **Sampling**
 - `passes` and `passes_timed` sample an item exactly when it's drawn at random or comes in the quick start, and the chain isn't over budget as it arrives. `sample` always does.
+- Each sample that's begun, on request or not, uses up one of the quick start, even if its call fails, and nothing else does. So however many calls fail, a quick start of N begins at most N samples that weren't drawn or requested.
 - A sampled item's verdicts and costs become the window's newest sample, and the window holds exactly the latest `window_size` samples. An item that isn't sampled, or a call that fails, leaves the window and the order alone.
 - A sample only skips a test if a prerequisite didn't pass. Skipping it never changes what a valid order would cost on that item.
 
@@ -200,7 +201,7 @@ The last is the worst that was found. With 100 tests, none took over 30 ms. More
 - A test is shared exactly when two or more different tests declare it as a prerequisite. That's proved of the function that finds shared tests. That the chain gives it your prerequisites, and what a review does with its answer, are only tested.
 
 **The budget**
-- A chain has figures exactly when it has a budget. They start at 0. Each item adds exactly itself, its work, its overhead and whether it was held back, even if its call fails. So work and overhead add up to the costs of the tests that gave a verdict.
+- A chain has figures exactly when it has a budget. They start at 0. Each item adds exactly itself, its work, its overhead and whether it was held back, even if its call fails. So work and overhead add up to the costs of the tests that gave a verdict, plus what was charged for a failure. Only a timed call that fails is charged for one, which is overhead if the item was already rejected, and otherwise work. That such a call is charged the time that the test took is only tested.
 - Unless you request samples, overhead never exceeds the budget by more than the overhead of one item, the latest that had any.
 
 ### Where the proofs stop
@@ -215,7 +216,7 @@ These are tested against a model, a plain version of the whole chain and example
 - when reviews come, including the one that ends a quick start
 - that an item meets its tests in the sequence that `order()` shows, and how reviews count in `switch_count`
 - which items are drawn and how often, and that neither a budget nor a quick start changes that
-- that the cost which `passes_timed` records and counts in the figures is the time that the test took, and when it reads the clock
+- that the cost which `passes_timed` records and counts in the figures is the time that the test took, even if it failed, and when it reads the clock
 - how the time of a review grows with no shared test or with one, and that none stalls with 1,000 tests in the shapes above
 
 ### What's checked at run time
