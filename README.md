@@ -156,7 +156,7 @@ The window takes a byte for each test and sample while every cost is under 128, 
 
 A review stops as soon as its order can't save enough. With no shared test, one that runs to the end grows with the square of the number of tests, or with the cube if many of them have several prerequisites. With 1,000 tests, 500 of them in a line, a review takes about 2 to 7 ms.
 
-Shared tests only slow the reviews. Growing a group takes up to the square of the number of tests behind it, and it's done again whenever a relative, or a test that rejects a survivor, is placed ahead of it, so a review with one parser grows at worst with the cube. A group is given up once it can't beat a test that's earlier in the current order, so that's mostly seen when a parser has to move back. bench/review.stet times whole reviews, with the default window:
+Shared tests only slow the reviews, and a chain with none pays nothing for groups. Growing a group takes up to the square of the number of tests behind it, and it's done again whenever a relative, or a test that rejects a survivor, is placed ahead of it, so a review with one parser grows at worst with the cube. A group is given up once it can't beat a test that's earlier in the current order, so that's mostly seen when a parser has to move back. bench/review.stet times whole reviews, with the default window:
 
 | The parser | 200 tests, 100 behind one parser | 1,000 tests, 500 behind one parser |
 |-|-|-|

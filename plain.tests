@@ -188,7 +188,7 @@ fn score_of(tests: [Size], samples: [List<Verdict>]) -> Score {
   score
 }
 
-// A shared test's score, by the four steps in NOTES.md. `alive` survived the placed tests.
+// A shared test's score, by the four steps in README.md. `alive` survived the placed tests.
 fn grown_score(
   shared: Size,
   waiting: [Size],
