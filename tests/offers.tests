@@ -1,4 +1,4 @@
-// Handing a running chain an order, from outside. The numbered cases are the owner's examples.
+// Handing a running chain an order, from outside.
 import filterorder { Chain, Figures, Options, OrderError, Percent, Prerequisite, Verdict }
 
 fn verdict_on(item: Int, name: Str) -> Verdict {
@@ -16,14 +16,14 @@ fn verdict_on(item: Int, name: Str) -> Verdict {
 const listed: List<Text> = ["wide", "left", "right"]
 const better: List<Text> = ["left", "right", "wide"]
 
-const seldom = Options { sample_one_in: 1_000_000 }
+const on_request = Options { sample_one_in: 1_000_000 }  // No item here is drawn.
 const left_first = Prerequisite<Text> { first: "left", then: "right" }
 
 fn sample_ten(edit chain: Chain<Text>) {
   for item in 1..=10 { _ = chain.sample(name => verdict_on(item, name)) }
 }
 
-fn trained(options: Options = seldom, rules: [Prerequisite<Text>] = []) -> Chain<Text> {
+fn trained(options: Options = on_request, rules: [Prerequisite<Text>] = []) -> Chain<Text> {
   var chain = Chain.new(listed, rules, options)
   sample_ten(edit chain)
   expect chain.order() == listed
@@ -41,7 +41,7 @@ fn try_item(edit chain: Chain<Text>, item: Int) -> (Bool, List<Text>) {
   (passed, met)
 }
 
-test "case 1: the next item meets the tests in the order that was handed over" {
+test "the next item meets the tests in the order that was handed over" {
   var chain = trained()
   expect chain.offer_order(better)
   expect chain.order() == better and chain.tests == listed
@@ -50,14 +50,14 @@ test "case 1: the next item meets the tests in the order that was handed over" {
   expect not passed and met == ["left", "right"] and chain.sample_count == 10
 }
 
-test "case 2: handing over the current order changes nothing" {
-  var chain = trained(Options { ..seldom, min_saving_percent: each(5, 0) })
+test "handing over the current order changes nothing" {
+  var chain = trained(Options { ..on_request, min_saving_percent: each(5, 0) })
   expect chain.offer_order(better)
   expect not chain.offer_order(better)
   expect chain.order() == better and chain.switch_count == 1
 }
 
-test "case 3: a list has to have each test once, and nothing else" {
+test "a list has to have each test once, and nothing else" {
   var chain = trained()
   expect chain.offer_order(["left", "right"]) fails :missing("wide")
   expect chain.offer_order(["left", "left", "right", "wide"]) fails :duplicate("left")
@@ -66,7 +66,7 @@ test "case 3: a list has to have each test once, and nothing else" {
   expect chain.order() == listed and chain.switch_count == 0
 }
 
-test "case 4: a list has to keep the prerequisites" {
+test "a list has to keep the prerequisites" {
   var chain = trained(rules: [left_first])
   expect chain.offer_order(["right", "left", "wide"]) fails :out_of_order(Prerequisite {
     first: "left",
@@ -82,16 +82,16 @@ test "a prerequisite that isn't in the list is left out, and not out of order" {
   expect chain.offer_order(["right", "wide"]) fails :missing("left")
 }
 
-test "case 5: the figures stay as they are" {
-  var chain = trained(Options { ..seldom, budget_percent: 50 })
+test "an offer leaves the figures as they are" {
+  var chain = trained(Options { ..on_request, budget_percent: 50 })
   figures = Figures { items: 10, work: 160, overhead: 140, held_back: 0 }
   expect chain.figures() == figures
   expect chain.offer_order(better)
   expect chain.figures() == figures
 }
 
-test "case 6: reviews come when they would have, and may replace the order" {
-  var chain = trained(Options { ..seldom, review_every: 20 })
+test "reviews come when they would have, and may replace the order" {
+  var chain = trained(Options { ..on_request, review_every: 20 })
   expect chain.offer_order(better)
   sample_ten(edit chain)
   expect chain.order() == better
@@ -101,7 +101,7 @@ test "case 6: reviews come when they would have, and may replace the order" {
   expect chain.order() == listed and chain.sample_count == 40 and chain.switch_count == 2
 }
 
-test "case 7: the same items are sampled, with or without a quick start under way" {
+test "the same items are sampled after an offer, with or without a quick start under way" {
   options = Options { sample_one_in: 4, seed: 7, quick_start: each(0, 15) }
   var handed = trained(options), untouched = trained(options)
   expect handed.offer_order(better)
@@ -116,7 +116,7 @@ test "case 7: the same items are sampled, with or without a quick start under wa
 }
 
 test "an order that costs the same or more on the window isn't taken" {
-  var chain = trained(Options { ..seldom, min_saving_percent: 0 })
+  var chain = trained(Options { ..on_request, min_saving_percent: 0 })
   expect not chain.offer_order(each(["wide", "right", "left"], ["left", "wide", "right"]))
   expect chain.order() == listed and chain.switch_count == 0
 }
@@ -124,14 +124,14 @@ test "an order that costs the same or more on the window isn't taken" {
 test "an order has to save as much as was asked for, and exactly that is enough" {
   // With these, the window costs 200 as listed, and 190 in the better order.
   percent: Percent = each(5, 6)
-  var chain = trained(Options { ..seldom, min_saving_percent: percent })
+  var chain = trained(Options { ..on_request, min_saving_percent: percent })
   for item in [1, 1, 1, 1] { _ = chain.sample(name => verdict_on(item, name)) }
   expect chain.offer_order(better) == (percent == 5)
   expect chain.order() == if percent == 5 { better } else { listed }
 }
 
 test "a chain with no samples takes no order, but still refuses a bad list" {
-  var chain = Chain.new(listed, [], Options { ..seldom, min_saving_percent: 0 })
+  var chain = Chain.new(listed, [], Options { ..on_request, min_saving_percent: 0 })
   expect not chain.offer_order(better)
   expect chain.offer_order(["left", "right"]) fails :missing("wide")
   expect chain.order() == listed and chain.switch_count == 0

@@ -1,4 +1,4 @@
-// Tests that share a prerequisite repay it together. These are the owner's worked examples.
+// Tests that share a prerequisite repay it together.
 import filterorder { Chain, Options, Prerequisite, Verdict }
 import random
 
