@@ -1,5 +1,5 @@
 // The budget and its figures, from outside.
-import filterorder { Chain, Figures, Options, Percent, Verdict }
+import filterorder { Chain, Figures, Options, Percent, Prerequisite, Verdict }
 import random
 import ../plain { PlainChain }
 import ./screen_and_dear { Down, Test, failed_items, sampled_items, seldom, tests_met }
@@ -183,6 +183,48 @@ test "a test that times out spends the budget" {
   expect chain.figures()
     == Figures { items: 100_000, work: 100_000_000, overhead: 30_000_000, held_back }
   expect calls == [failed]
+}
+
+test "an item that's held back uses none of the quick start, even when every sample fails" {
+  var chain = Chain.new(Test.all, [], Options { ..half, sample_one_in: seldom, quick_start: 3 })
+  expect failed_items(100, _ => call_timed(edit chain, 10us, 100us)) == [1, 21, 41]
+  expect chain.sample_count == 0
+  expect chain.figures() == Figures { items: 100, work: 1000, overhead: 300, held_back: 38 }
+}
+
+test "one chain counts all three kinds of call" {
+  var chain = Chain.new(Test.all, [], half)
+  expect call_timed(edit chain, 10us, 100us) fails Down {}
+  expect chain.sample(test => test.verdict(is_down: true)) fails Down {}
+  expect tests_met(edit chain) == [:screen]
+  expect not chain.sample(test => test.verdict())
+  expect not call_timed(edit chain, 10us, 100us)  // It would fail if dear ran.
+  expect chain.sample_count == 1
+  expect chain.figures() == Figures { items: 5, work: 50, overhead: 200, held_back: 2 }
+}
+
+table Step | time: Duration {
+  a        | 1us
+  b        | 10us
+  c        | 100us
+  d        | 1000us
+}
+
+test "a test that's skipped counts nothing, and a failure after it still counts" {
+  rules = [Step.a, :b].map(first => Prerequisite<Step> { first, then: :c })
+  var chain = Chain.new(Step.all, rules, half), ran = List<Step>()
+  expect chain.passes_timed(
+    () => Stopwatch.now(),
+    step => {
+      ran.push(step)
+      Stopwatch.advance(step.time)
+      if step is :d { fail Down {} }
+      step is not :b
+    },
+  ) fails Down {}
+
+  expect ran == [:a, :b, :d] and chain.sample_count == 0
+  expect chain.figures() == Figures { items: 1, work: 11, overhead: 1000, held_back: 0 }
 }
 
 // What one test does with one item. If it's down, it fails once the time is up.

@@ -101,6 +101,15 @@ test "reviews come when they would have, and may replace the order" {
   expect chain.order() == listed and chain.sample_count == 40 and chain.switch_count == 2
 }
 
+test "a review keeps an offered order among tests that tie" {
+  options = Options { ..on_request, window_size: 1, review_every: 2 }
+  var chain = Chain<Text>.new(["a", "b", "c", "d"], [], options)
+  _ = chain.sample(name => Verdict { passed: name != "c", cost: 10 })
+  expect chain.offer_order(["c", "b", "a", "d"])
+  _ = chain.sample(name => Verdict { passed: name != "d", cost: 10 })
+  expect chain.order() == ["d", "c", "b", "a"] and chain.switch_count == 2
+}
+
 test "the same items are sampled after an offer, with or without a quick start under way" {
   options = Options { sample_one_in: 4, seed: 7, quick_start: each(0, 15) }
   var handed = trained(options), untouched = trained(options)

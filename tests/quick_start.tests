@@ -94,12 +94,25 @@ test "if the quick start's last call fails, the next sample brings its review, o
   expect chain.order() == [:screen, :dear]
 
   // A review would now put dear first again.
-  _ = chain.sample(test => match test {
-    :screen => Verdict { passed: true, cost: 1000 }
-    :dear => Verdict { passed: false, cost: test.cost }
-  })
-
+  _ = chain.sample(test => test.reversed_verdict())
   expect chain.sample_count == 4 and chain.switch_count == 1
+}
+
+test "an offer doesn't cancel a review that's owed" {
+  var chain =
+    Chain<Test>.new([:dear, :screen], [], Options { sample_one_in: seldom, quick_start: 3 })
+  expect failed_items(3, item => chain.passes(test => test.verdict(is_down: item == 3))) == [3]
+  expect chain.offer_order([:screen, :dear])
+  _ = chain.sample(test => test.reversed_verdict())
+  expect chain.order() == [:dear, :screen] and chain.sample_count == 3 and chain.switch_count == 2
+}
+
+// On this item, dear belongs first.
+fn Test.reversed_verdict(self) -> Verdict {
+  match self {
+    :screen => Verdict { passed: true, cost: 1000 }
+    :dear => Verdict { passed: false, cost: @cost }
+  }
 }
 
 // Screen passes every hundredth item, and dear is always down.

@@ -103,3 +103,30 @@ test "on a long stream, a parser and its ten checks overtake ten dear tests" {
   order = chain.order()
   expect order[0] == 10 and order[1..11].sorted() == tests[11..]
 }
+
+// The tests 1 to 4 are parsers, with two checks behind each, and every test from 13 up needs all
+// four. The last parser only beats test 0 if its group grows. Returns the chain after one review.
+fn reviewed_behind_four_parsers(test_count: Size) -> Chain<Int> {
+  tests = List.filled_by(test_count, test => Int(test))
+  rules = tests[5..13].map(then => Prerequisite { first: (then - 3) / 2, then })
+    + tests[13..].flat_map(then => tests[1..5].map(first => Prerequisite { first, then }))
+  var chain = Chain.new(tests, rules, Options { sample_one_in: 1_000_000, review_every: 2 })
+  for check in [11, 12] {
+    _ = chain.sample(test => Verdict {
+      passed: test != 0 and test != check,
+      cost: if test < 4 { 15 } else if test == 4 { 10 } else { 1 },
+    })
+  }
+
+  chain
+}
+
+test "the limit on groups applies to a whole chain" {
+  // Each parser has 500 relatives, so four groups may grow.
+  within = reviewed_behind_four_parsers(507)
+  expect within.switch_count == 1 and within.order()[..4] == [4, 11, 12, 0]
+
+  // With 501, only three may.
+  beyond = reviewed_behind_four_parsers(508)
+  expect beyond.switch_count == 0 and beyond.order() == beyond.tests
+}
