@@ -1,10 +1,14 @@
 // Checks the package from outside, against a model that's written from SPEC.md.
 import filterorder { Chain, Options, Percent, Prerequisite, Verdict }
 import random
+import ./habits { Habit, random_habits, random_verdicts }
 import ./stopwatch { FakeStopwatch, Stopwatch }
 
 // What each test would say about the item, including tests that the chain may not run.
 type Item = List<Verdict>
+
+// The model adds costs up in an Int, and also uses them as times.
+const cost_limit = 19
 
 fn cost_of(order: [Int], items: [Item]) -> Int {
   var total = 0
@@ -51,22 +55,6 @@ fn random_rules(edit rng: random.Rng, test_count: Int) -> List<Prerequisite<Int>
   }
 
   rules
-}
-
-// Tests that watch the same one of the item's three traits tend to reject the same items.
-data Habit { watches: Int, limit: F64, max_cost: Int }
-
-fn random_habits(edit rng: random.Rng, test_count: Size) -> List<Habit> {
-  List.filled_by(test_count, _ => {
-    Habit { watches: rng.below(3), limit: rng.float() * 0.7, max_cost: rng.below(20) }
-  })
-}
-
-fn random_item(edit rng: random.Rng, habits: [Habit]) -> Item {
-  traits = [rng.float(), rng.float(), rng.float()]
-  habits.map(habit => {
-    Verdict { passed: traits[habit.watches] >= habit.limit, cost: rng.between(0, habit.max_cost) }
-  })
 }
 
 test "the first order always takes the earliest listed test that isn't waiting" (seed: Int) {
@@ -122,8 +110,8 @@ test "every rule holds on a stream that keeps changing" (seed: Int) {
   var chain = Chain.new(tests, rules, options), window = List<Item>()
   var habits = List<Habit>(), switches = 0
   for at in 0..100 {
-    if at % 25 == 0 { habits = random_habits(edit rng, tests.size) }
-    item = random_item(edit rng, habits)
+    if at % 25 == 0 { habits = random_habits(edit rng, tests.size, cost_limit) }
+    item = random_verdicts(edit rng, habits)
     before = chain.order()
     samples_before = chain.sample_count
     var ran = List<Int>()
@@ -174,9 +162,9 @@ test "timed tests run just as they would if they reported their times as costs" 
     panic("{error}")
   }
 
-  habits = random_habits(edit rng, tests.size)
+  habits = random_habits(edit rng, tests.size, cost_limit)
   for _ in 0..40 {
-    item = random_item(edit rng, habits)
+    item = random_verdicts(edit rng, habits)
     breaks = rng.below(10 * tests.size)
     var costed_ran = List<Int>(), timed_ran = List<Int>()
     costed_passed: Bool? = costed.passes(test => {
@@ -225,9 +213,9 @@ test "with fixed costs and no prerequisites, it's within four times the best ord
   var rng = random.new(seed)
   tests: List<Int> = [0, 1, 2, 3]
   costs = tests.map(_ => 1 << rng.below(12))
-  habits = random_habits(edit rng, tests.size)
+  habits = random_habits(edit rng, tests.size, cost_limit)
   items = List.filled_by(20, _ => {
-    item = random_item(edit rng, habits)
+    item = random_verdicts(edit rng, habits)
     tests.map(test => Verdict { passed: item[test].passed, cost: costs[test] })
   })
 

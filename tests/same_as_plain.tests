@@ -2,6 +2,7 @@
 import filterorder { Chain, Options, Percent, Prerequisite, Verdict }
 import random
 import ../plain { PlainChain }
+import ./habits { Habit, random_habits, random_verdicts }
 
 data Broken {}
 
@@ -77,41 +78,24 @@ fn Pair.compare_state(self) {
   expect @tuned.sample_count == @plain.sample_count and @tuned.switch_count == @plain.switch_count
 }
 
-// Tests that watch the same one of the item's three traits tend to reject the same items.
-data Habit { watches: Int, limit: F64, least_cost: Size, most_cost: Int }
-
 // Small costs make ties, and the others are at the edges of a byte, a word and an Int.
 const cost_limits = [0, 1, 3, 40, 40, 127, 128, 255, 256, 32_768, 1 << 32, Int.max_value() - 1]
 
-fn random_habits(edit rng: random.Rng, test_count: Size) -> List<Habit> {
-  most_cost = rng.choice(cost_limits) else 0
-  strictness = rng.float()
-  List.filled_by(test_count, _ => {
-    least_cost = rng.between(0, min(most_cost, 40))
-    Habit {
-      watches: rng.below(3),
-      limit: rng.float() * strictness,
-      least_cost,
-      most_cost: if rng.chance(0.5) { least_cost } else { most_cost },
-    }
-  })
-}
+fn random_cost_limit(edit rng: random.Rng) -> Int { rng.choice(cost_limits) else 0 }
 
-fn random_item(edit rng: random.Rng, habits: [Habit]) -> Item {
-  traits = [rng.float(), rng.float(), rng.float()]
-  verdicts = habits.map(habit => Verdict {
-    passed: traits[habit.watches] >= habit.limit or rng.chance(0.3),
-    cost: rng.between(habit.least_cost, habit.most_cost),
-  })
-
+fn Item.new(edit rng: random.Rng, habits: [Habit]) -> Item {
+  verdicts = random_verdicts(edit rng, habits)
   Item { verdicts, breaks: Size.of(rng.below(20 * habits.size + 1)) }
 }
 
 fn compare_stream(edit rng: random.Rng, test_count: Size, item_count: Int, options: Options) {
   var pair = Pair.new(edit rng, test_count, options), habits = List<Habit>()
   for at in 0..item_count {
-    if at % (item_count / 4) == 0 { habits = random_habits(edit rng, test_count) }
-    pair.compare(random_item(edit rng, habits), is_forced: rng.chance(0.1))
+    if at % (item_count / 4) == 0 {
+      habits = random_habits(edit rng, test_count, random_cost_limit(edit rng))
+    }
+
+    pair.compare(Item.new(edit rng, habits), is_forced: rng.chance(0.1))
   }
 }
 
@@ -173,9 +157,12 @@ test "short chains that are offered orders between their items" (seed: Int) {
   test_count = rng.below(9)
   var pair = Pair.new(edit rng, test_count, options), habits = List<Habit>()
   for at in 0..120 {
-    if at % 30 == 0 { habits = random_habits(edit rng, test_count) }
+    if at % 30 == 0 {
+      habits = random_habits(edit rng, test_count, random_cost_limit(edit rng))
+    }
+
     while rng.chance(0.5) { pair.compare_offer(random_offer(edit rng, pair.plain.order)) }
-    pair.compare(random_item(edit rng, habits), is_forced: rng.chance(0.1))
+    pair.compare(Item.new(edit rng, habits), is_forced: rng.chance(0.1))
   }
 }
 
