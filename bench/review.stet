@@ -2,31 +2,26 @@
 //
 //     stet build bench/review.stet -o tmp/review
 //     tmp/review 200
-import filterorder { Chain, Options, Prerequisite, Verdict }
+import filterorder { Prerequisite, Verdict }
+import ./timing { time_review }
 
-const window_size = Options {}.window_size
 const repeats = 25
 
 // The parser rejects nothing and its checks cost 1. Each sample is rejected by just one test, so
 // the group grows as far as it can, and the review places as many tests as it can.
-fn time_review(test_count: Size, is_parser_first: Bool, other_cost: Size) -> Duration {
+fn time_parser(test_count: Size, is_parser_first: Bool, other_cost: Size) -> Duration {
   parser = 0
   checks_end = 1 + test_count / 2
   numbers = List.filled_by(test_count, test => Int(test))
   rules = numbers[1..checks_end].map(then => Prerequisite { first: parser, then })
   tests = if is_parser_first { numbers } else { numbers[checks_end..] + numbers[..checks_end] }
-  var chain = Chain.new(tests, rules, Options { review_every: window_size, min_saving_percent: 0 })
-  var start = Clock.monotonic()
-  for item in 0..window_size {
+  time_review(tests, rules, item => {
     rejecter = 1 + item * 101 % (test_count - 1)
-    start = Clock.monotonic()  // Only the last sample brings on a review.
-    _ = chain.sample(test => Verdict {
+    numbers.map(test => Verdict {
       passed: test != rejecter,
       cost: if test == parser { 1000 } else if test < checks_end { 1 } else { other_cost },
     })
-  }
-
-  Clock.monotonic() - start
+  })
 }
 
 fn main() -> u8 {
@@ -41,7 +36,7 @@ fn main() -> u8 {
     ("the parser stays at the back", false, 1),
     ("the parser moves to the back", true, 1),
   ] {
-    times = List.filled_by(repeats, _ => time_review(test_count, is_parser_first, other_cost))
+    times = List.filled_by(repeats, _ => time_parser(test_count, is_parser_first, other_cost))
     Console.print("{title}: {times.sorted()[repeats / 2]}")
   }
 

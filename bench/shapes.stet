@@ -4,10 +4,9 @@
 //     stet build bench/shapes.stet -o tmp/shapes
 //     tmp/shapes 1000      (every load, with 1,000 tests)
 //     tmp/shapes 1000 9    (every ninth load, as test/stalls.sh does)
-import filterorder { Chain, Options, Prerequisite, Verdict }
+import filterorder { Prerequisite, Verdict }
 import random
-
-const window_size = Options {}.window_size
+import ./timing { time_review }
 
 // The aim is about a second, and this leaves room for a busy machine.
 const longest_wait = 5s
@@ -94,7 +93,7 @@ type Rejecters = any_one | one_that_is_not_needed | a_few | only_the_last
 // The shape only covers the first `linked` tests, and the rest need nothing.
 data Load { linked: Size, costs: Costs, rejecters: Rejecters }
 
-fn time_review(shape: Shape, test_count: Size, load: Load) -> Duration {
+fn time_shape(shape: Shape, test_count: Size, load: Load) -> Duration {
   var rng = random.new(1), rules = List<Prerequisite<Int>>(), needed = Set<Int>()
   for then in 0..load.linked {
     for first in 0..then {
@@ -115,9 +114,7 @@ fn time_review(shape: Shape, test_count: Size, load: Load) -> Duration {
     :dear_prerequisites => if needed.has(test) { 1000 } else { 1 }
   })
 
-  var chain = Chain.new(tests, rules, Options { review_every: window_size, min_saving_percent: 0 })
-  var start = Clock.monotonic()
-  for item in 0..window_size {
+  time_review(tests, rules, item => {
     rejecters: List<Int> = match load.rejecters {
       :any_one => [item * 101 % test_count]
       :one_that_is_not_needed => [not_needed[item * 101 % not_needed.size]]
@@ -125,11 +122,8 @@ fn time_review(shape: Shape, test_count: Size, load: Load) -> Duration {
       :only_the_last => [test_count - 1]
     }
 
-    start = Clock.monotonic()  // Only the last sample brings on a review.
-    _ = chain.sample(test => Verdict { passed: not rejecters.has(test), cost: costs[test] })
-  }
-
-  Clock.monotonic() - start
+    tests.map(test => Verdict { passed: not rejecters.has(test), cost: costs[test] })
+  })
 }
 
 fn main() -> u8 {
@@ -146,7 +140,7 @@ fn main() -> u8 {
 
   loads = all_loads.chunks(stride).map(chunk => chunk[0])
   for shape in Shape.all {
-    times = loads.map(load => time_review(shape, test_count, load))
+    times = loads.map(load => time_shape(shape, test_count, load))
     slowest = times.find_max_by(time => time) else panic("there's a load")
     Console.print("{times[slowest].ms()} ms: {shape}, {loads[slowest]}")
     if times[slowest] > longest_wait { panic("a review stalled") }

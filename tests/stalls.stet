@@ -1,5 +1,6 @@
-// Runs the owner's cases of 1,000 tests with many shared prerequisites, and panics if one gets the
-// wrong order or keeps an item waiting. test/stalls.sh builds and runs it.
+// Runs streams through 1,000 tests with many shared prerequisites, and panics if one gets the wrong
+// order or keeps an item waiting. It goes by the clock, so test/stalls.sh builds it optimized and
+// runs it. In test/ itself, it would be run as a script, which isn't optimized.
 import filterorder { Chain, Prerequisite, Verdict }
 
 // The aim is about a second, and this leaves room for a busy machine.
@@ -40,7 +41,7 @@ fn verdict(item: Int, test: Int) -> Verdict {
 
 fn run_loaders(loader_count: Size, item_count: Int) -> Chain<Int> {
   run(
-    "case 8, {loader_count} loaders",
+    "{loader_count} loaders that every check needs stay in front",
     item_count,
     test => tests[..if test < loader_count { 0 } else { loader_count }],
     (item, test) => Verdict {
@@ -51,11 +52,14 @@ fn run_loaders(loader_count: Size, item_count: Int) -> Chain<Int> {
 }
 
 fn main() {
-  check_unchanged(run("case 6, stages", 3000, stage_before, verdict), 45)
-  check_unchanged(run("case 6, the two before", 3000, two_before, verdict), 45)
+  check_unchanged(run("stages of ten keep their order", 3000, stage_before, verdict), 45)
+  check_unchanged(
+    run("tests that need the two before keep their order", 3000, two_before, verdict),
+    45,
+  )
 
   improved = run(
-    "case 7",
+    "cheap tests overtake dear stages",
     3000,
     test => if test < 900 { stage_before(test) } else { [] },
     (item, test) => Verdict { ..verdict(item, test), cost: if test < 900 { 1000 } else { 1 } },
