@@ -10,17 +10,15 @@ pub module
 
 part proofs/setup
 
-import bitset { BitSet }
 import ./budget {
   Budget, charge_failure, cost_of, failure_cost, has_charged, is_between_items, work_with_failure,
 }
+import ./graph { Graph }
 import ./greedy
-import ./lineage { Lineage, find_lineages }
 import ./precedence { is_allowed }
 import ./runner { all_pass, ask, is_what_tests_said, verdicts_given }
 import ./sample { Sample }
 import ./schedule { Schedule }
-import ./sharing { find_relatives }
 import ./window { Window, cost_on_samples, latest }
 
 // A test's cost on one item, in any unit that all of the tests share. It can't be negative.
@@ -105,10 +103,7 @@ OrderError<Name: Shown + Copy> is Shown {
 // with a case for each test, or a Text.
 pub type Chain<Name: Equal + Copy + Owned> {
   pub readonly tests: List<Name>,  // These stay as the user listed them.
-  needs: List<List<Size>>,
-  ancestors: List<BitSet>,   // Each test's prerequisites, with theirs too.
-  lineages: List<Lineage>,   // The same, in a form whose costs are quick to add up.
-  relatives: List<BitSet?>,  // For each test that's shared, those that could be in its group.
+  graph: Graph,
   current: List<Size>,
   current_names: List<Name>,  // Looking each one up as an item runs would take 8% longer.
   options: Options,
@@ -132,17 +127,16 @@ pub type Chain<Name: Equal + Copy + Owned> {
   // How many times the order has changed.
   pub readonly switch_count: Int = 0,
 }
-  claim @needs.size == @tests.size and is_allowed(@current, @needs)
+  claim @graph.needs.size == @tests.size and is_allowed(@current, @graph.needs)
   claim @current_names.size == @current.size
   claim every at, test in @current { @current_names[at] == @tests[test] }
   claim @tests.all_distinct(name => name)
   claim @scratch.bytes.size == @tests.size
   claim @budget?.percent == @options.budget_percent
   claim @plain_items == 0 or (@budget is none and @samples_begun >= @options.quick_start)
-  claim greedy.are_ancestors(@ancestors, @needs)
   claim @window.capacity == @options.window_size and @window.test_count == @tests.size
   claim every pub method {
-    @tests == old @tests and @needs == old @needs and @options == old @options
+    @tests == old @tests and @graph.needs == old @graph.needs and @options == old @options
   }
   claim every pub method { @keeps_or_improves(old self) }
   claim every pub method except [offer_order] {
@@ -154,7 +148,7 @@ pub type Chain<Name: Equal + Copy + Owned> {
 
 // Whether this is one of the chain's prerequisites, which are kept by position.
 pub spec fn Chain.has_rule(self, rule: Prerequisite<Name>) -> Bool {
-  lists_rule(@tests, @needs, rule)
+  lists_rule(@tests, @graph.needs, rule)
 }
 
 // How many items the chain has begun to sample, whether or not their calls failed.
@@ -180,7 +174,7 @@ spec fn asks_by_name<Name: Equal + Copy + Owned>(tests: [Name]) -> Bool {
 // The window's newest sample is this call's item, and the others are the latest that it had before.
 spec fn Chain.has_recorded_item(self, earlier: Chain<Name>) -> Bool {
   @window.samples().last() is some(newest)
-    and runner.is_record_of_item<Name>(newest, @needs)
+    and runner.is_record_of_item<Name>(newest, @graph.needs)
     and @window.samples() == latest(earlier.window.samples() + [newest], @options.window_size)
     and @sample_count == earlier.sample_count + 1
 }
@@ -316,14 +310,10 @@ pub fn Chain.new(
     fail :cycle(cycle.tests.map(test => tests[test]))
   }
 
-  ancestors = greedy.all_prerequisites(current, needs)
   window = Window.new(options.window_size, tests.size)
   Chain {
     tests: copy tests,
-    needs,
-    lineages: find_lineages(needs, ancestors),
-    relatives: find_relatives(needs, ancestors),
-    ancestors,
+    graph: Graph.new(needs, current),
     current_names: current.map(test => tests[test]),
     current,
     scratch: Sample.new(tests.size),
@@ -406,9 +396,11 @@ spec fn is_fault_of_order<Name: Equal + Copy + Owned>(
 // Switches to this order at once, and returns whether the order changed. Like one that a review
 // proposes, it has to save `min_saving_percent` on the window. Later reviews may replace it.
 pub fn Chain.offer_order(edit self, names: [Name]) -> Bool fails OrderError<Name> {
-  claim if fails error { is_fault_of_order(error, names, @tests, @needs) }
-  claim succeeds == is_valid_order(names, @tests, @needs) by {
-    if fails error { a_fault_makes_an_order_invalid(error, names, @tests, @needs) }
+  claim if fails error { is_fault_of_order(error, names, @tests, @graph.needs) }
+  claim succeeds == is_valid_order(names, @tests, @graph.needs) by {
+    if fails error {
+      a_fault_makes_an_order_invalid(error, names, @tests, @graph.needs)
+    }
   }
 
   // A valid list is taken exactly when it saves enough.
@@ -425,7 +417,7 @@ pub fn Chain.offer_order(edit self, names: [Name]) -> Bool fails OrderError<Name
     switch_count: @switch_count,
   })
 
-  @switch_if_worthwhile(order_by_position(names, @tests, @needs))
+  @switch_if_worthwhile(order_by_position(names, @tests, @graph.needs))
 }
 
 fn order_by_position<Name: Equal + Copy + Owned>(
@@ -581,7 +573,7 @@ inline fn Chain.judge<Name: Equal + Copy + Owned, E>(
   claim (succeeds and result) == all_pass(@tests, run)
 
   // A test only runs after its prerequisites have passed, and never runs twice.
-  claim before ask<Name>(test) { runner.is_unlocked<Name>(test, old @needs) }
+  claim before ask<Name>(test) { runner.is_unlocked<Name>(test, old @graph.needs) }
 
   claim before ask<Name>(test) {
     every ask<Name>(earlier) returned _ { earlier != test }
@@ -604,7 +596,7 @@ inline fn Chain.judge<Name: Equal + Copy + Owned, E>(
   match route {
     :plain => {
       var no_budget: Budget? = none  // Unlike the field, this needn't be tested as the item runs.
-      runner.until_rejected(@current, @current_names, @needs, edit no_budget, () => none, run)
+      runner.until_rejected(@current, @current_names, @graph.needs, edit no_budget, () => none, run)
     }
     :charged => @judge_charged(now, run)
     :sampled => @judge_sample(now, run)
@@ -619,7 +611,7 @@ simd fn Chain.judge_charged<Name: Equal + Copy + Owned, E>(
 ) -> Bool fails E {
   proved require is_between_items(@budget)
 
-  runner.until_rejected(@current, @current_names, @needs, edit @budget, now, run)
+  runner.until_rejected(@current, @current_names, @graph.needs, edit @budget, now, run)
 }
 
 // `simd` keeps this from being inlined into the caller's loop, which would slow the other items.
@@ -639,9 +631,25 @@ simd fn Chain.judge_sample<Name: Equal + Copy + Owned, E>(
   @begin_sample()
   passed = if @budget is none {
     var no_budget: Budget? = none  // As in `judge`, this saves a test for each verdict.
-    runner.all_runnable(@current, @current_names, @needs, edit @scratch, edit no_budget, now, run)
+    runner.all_runnable(
+      @current,
+      @current_names,
+      @graph.needs,
+      edit @scratch,
+      edit no_budget,
+      now,
+      run,
+    )
   } else {
-    runner.all_runnable(@current, @current_names, @needs, edit @scratch, edit @budget, now, run)
+    runner.all_runnable(
+      @current,
+      @current_names,
+      @graph.needs,
+      edit @scratch,
+      edit @budget,
+      now,
+      run,
+    )
   }
 
   @record()
@@ -673,15 +681,13 @@ fn Chain.review(edit self) {
   // Most proposals wouldn't save enough, and the limit ends those after their first few tests.
   var accepted = @window.select_all()
   limit = @window.replay(@current, edit accepted) * (100 - @options.min_saving_percent) / 100
-  proposed = greedy.propose(
-    @current, @needs, @ancestors, @lineages, @relatives, @window, accepted, limit,
-  ) else return
+  proposed = greedy.propose(@current, @graph, @window, accepted, limit) else return
   _ = @switch_if_worthwhile(proposed)
 }
 
 // This is the only way that the order changes. Returns whether it did.
 fn Chain.switch_if_worthwhile(edit self, take order: List<Size>) -> Bool {
-  proved require is_allowed(order, @needs)
+  proved require is_allowed(order, @graph.needs)
 
   if not is_worthwhile(@window.cost(@current), @window.cost(order), @options.min_saving_percent) {
     return false

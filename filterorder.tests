@@ -31,11 +31,11 @@ test "a list is accepted exactly when some order keeps its rules, and gains no r
     return
   }
 
-  expect can_be_kept and chain.needs.sum(direct => direct.size) == rules.size
+  expect can_be_kept and chain.graph.needs.sum(direct => direct.size) == rules.size
 }
 
 test "a prerequisite that's declared twice is kept once" {
-  expect Chain.new(Check.all, parse_first + parse_first).needs == [[], [0], []]
+  expect Chain.new(Check.all, parse_first + parse_first).graph.needs == [[], [0], []]
 }
 
 fn message(error: SetupError<Text>) -> Text { "{error}" }
@@ -168,16 +168,8 @@ test "a greedy order that would cost more isn't adopted" {
   }
 
   no_limit = i128.max_value()
-  proposed = greedy.propose(
-    chain.current,
-    chain.needs,
-    chain.ancestors,
-    chain.lineages,
-    chain.relatives,
-    chain.window,
-    Selection.new(),
-    no_limit,
-  ) else panic("there's no limit")
+  proposed = greedy.propose(chain.current, chain.graph, chain.window, Selection.new(), no_limit)
+    else panic("there's no limit")
   expect chain.window.cost(proposed) == 16 and chain.window.cost(chain.current) == 15
   expect chain.order() == ["b", "c", "a"]
 }

@@ -13,6 +13,7 @@
 
 import bitset { BitSet }
 import masks
+import ./graph { Graph }
 import ./lineage { Lineage }
 import ./precedence { is_allowed, moving_up_is_allowed }
 import ./window { Score, Selection, Window }
@@ -21,47 +22,6 @@ import ./window { Score, Selection, Window }
 fn beats(score: Score, other: Score) -> Bool {
   if other.stopped == 0 { return score.stopped > 0 }
   i128(score.stopped) * other.cost > i128(other.stopped) * score.cost
-}
-
-// Each test's set has its direct prerequisites and what their sets have, and nothing else.
-pub spec fn are_ancestors(sets: [BitSet], needs: [List<Size>]) -> Bool {
-  sets.size == needs.size and every test in 0..needs.size { has_ancestors(sets, test, needs[test]) }
-}
-
-spec fn has_ancestors(sets: [BitSet], test: Int, direct: [Size]) -> Bool {
-  require 0 <= test < sets.size
-
-  (every needed in direct { needed < sets.size and sets[test].has(needed) }) and every other: Size {
-    sets[test].has(other) == any needed in direct { needed == other or sets[needed].has(other) }
-  }
-}
-
-// Returns each test's prerequisites, with theirs too, and so on.
-pub fn all_prerequisites(order: [Size], needs: [List<Size>]) -> List<BitSet> {
-  proved require is_allowed(order, needs)
-  claim are_ancestors(result, needs)
-
-  var sets = List.filled(needs.size, BitSet.new())
-  for at, test in order {
-    invariant every done in order[..at] {
-      done < needs.size and has_ancestors(sets, done, needs[done])
-    }
-
-    var set = BitSet.of(needs[test])
-    for count, needed in needs[test] {
-      invariant every other: Size {
-        set.has(other)
-          == (needs[test].has(other) or any done in needs[test][..count] { sets[done].has(other) })
-      }
-
-      set.add_all(sets[needed])
-    }
-
-    prove every done in order[..at] { done != test and not needs[done].has(test) }
-    sets[test] = set
-  }
-
-  sets
 }
 
 // A test's score on the survivors, and what it costs with the prerequisites that it waits for. All
@@ -182,13 +142,13 @@ type Growth =
 simd fn Tally.grow_group(
   self,
   shared: Size,
-  relatives: BitSet,
   to_beat: Score,
   waiting: [Size],
-  ancestors: [BitSet],
-  lineages: [Lineage],
+  graph: Graph,
   window: Window,
 ) -> Growth {
+  relatives = graph.relatives(shared)
+  ancestors = graph.ancestors[..]
   var score = @standings[shared].group()
 
   // A group's cost never falls as it grows, so at best it stops the most for what it costs now.
@@ -208,7 +168,7 @@ simd fn Tally.grow_group(
 
     // A test is skipped on the samples that its prerequisites stop, so this drops theirs too.
     trial.drop_stopped(window, joiner, outside)
-    trial.add_up_groups(outside, lineages)
+    trial.add_up_groups(outside, graph.lineages)
 
     var gain = Score {}
     for test in outside {
@@ -251,10 +211,10 @@ const fewest_groups = 3
 // The shared tests that are waiting, in the current order, and what's known of each one's group.
 type Groups { waiting: List<Size> = [], growths: List<Growth> = [] }
 
-inline fn Groups.new(current: [Size], relatives: [BitSet?], allowance: Size) -> Groups {
-  var groups = Groups { growths: List.filled(relatives.size, Growth.unknown) }, ahead = BitSet.new()
+inline fn Groups.new(current: [Size], graph: Graph, allowance: Size) -> Groups {
+  var groups = Groups { growths: List.filled(current.size, Growth.unknown) }, ahead = BitSet.new()
   for test in current {
-    set = relatives[test] else continue
+    :shared(set) = graph.sharing[test] else continue
     excess = set.count_shared(ahead) + 1 - max(fewest_groups, allowance / set.count().pow(2))
     if excess > 0 { groups.growths[test] = :crowded(excess) }
     groups.waiting.push(test)
@@ -264,10 +224,10 @@ inline fn Groups.new(current: [Size], relatives: [BitSet?], allowance: Size) -> 
   groups
 }
 
-inline fn Groups.place(edit self, placed: Size, has_lost_survivors: Bool, relatives: [BitSet?]) {
+inline fn Groups.place(edit self, placed: Size, has_lost_survivors: Bool, graph: Graph) {
   var is_behind = false
   for test in @waiting {
-    set = relatives[test] else panic("a shared test has relatives")
+    set = graph.relatives(test)
     match @growths[test] {
       :crowded(excess) => if is_behind and set.has(placed) {
         @growths[test] = if excess == 1 { :unknown } else { :crowded(excess - 1) }
@@ -330,48 +290,45 @@ fn find_next(waiting: [Size], ancestors: [BitSet], score_of: fn(Size, Score) -> 
 // can't tell them apart.
 pub simd fn propose(
   current: [Size],
-  needs: [List<Size>],
-  ancestors: [BitSet],
-  lineages: [Lineage],
-  relatives: [BitSet?],
+  graph: Graph,
   window: Window,
   take accepted: Selection,
   limit: i128,
   allowance: Size = growth_allowance,
 ) -> List<Size>? {
-  proved require is_allowed(current, needs) and are_ancestors(ancestors, needs)
-  claim if result is some(proposed) { is_allowed(proposed, needs) }
+  proved require is_allowed(current, graph.needs)
+  claim if result is some(proposed) { is_allowed(proposed, graph.needs) }
 
   // Every order pays the same for the accepted samples. The rest is added as the tests are placed.
   var least_cost = window.replay(current, edit accepted)
   if least_cost > limit { return none }
 
   var order = List<Size>(), waiting = copy current, tally = Tally.new(window)
-  has_shared = relatives.any(set => set is not none)
-  var groups = if has_shared { Groups.new(current, relatives, allowance) } else { Groups {} }
+  has_shared = graph.has_shared_test()
+  var groups = if has_shared { Groups.new(current, graph, allowance) } else { Groups {} }
 
   // Once no test stops a survivor, the rest all tie.
   while waiting.any(test => tally.standings[test].own.stopped > 0) {
-    invariant is_allowed(order + waiting, needs)  // So it can stop after any test.
+    invariant is_allowed(order + waiting, graph.needs)  // So it can stop after any test.
     decreases waiting.size
 
-    tally.add_up_groups(waiting, lineages)
+    tally.add_up_groups(waiting, graph.lineages)
 
     // A chain with no shared test gets its own copy of the search, which never looks for one.
     at = if has_shared {
-      find_next(waiting, ancestors, (test, to_beat) => {
-        set = relatives[test] else return tally.standings[test].group()
+      find_next(waiting, graph.ancestors, (test, to_beat) => {
+        if not graph.is_shared(test) { return tally.standings[test].group() }
         grown = groups.growths[test].score(to_beat, target => {
-          tally.grow_group(test, set, target, waiting, ancestors, lineages, window)
+          tally.grow_group(test, target, waiting, graph, window)
         })
 
         grown else tally.standings[test].group()
       })
     } else {
-      find_next(waiting, ancestors, (test, _) => tally.standings[test].group())
+      find_next(waiting, graph.ancestors, (test, _) => tally.standings[test].group())
     }
 
-    proof moving_up_is_allowed(order, waiting, at, needs)
+    proof moving_up_is_allowed(order, waiting, at, graph.needs)
     next = waiting.remove(at)
     least_cost += tally.standings[next].own.cost - window.score(next, accepted).cost
     if least_cost > limit { return none }
@@ -379,7 +336,7 @@ pub simd fn propose(
     order.push(next)
     tally.place(next)
     tally.drop_stopped(window, next, waiting)
-    groups.place(next, not tally.stopped.is_empty(), relatives)
+    groups.place(next, not tally.stopped.is_empty(), graph)
   }
 
   order + waiting

@@ -1,8 +1,7 @@
 import random
-import ./lineage { find_lineages }
+import ./graph { graph_of, graph_without_sharing }
 import ./plain { plain_cost, plain_propose }
 import ./sample { Verdict, sample_of, skipped }
-import ./sharing { find_relatives }
 
 fn window_of(samples: [List<Verdict>], test_count: Size) -> Window {
   var window = Window.new(max(1, samples.size), test_count)
@@ -20,10 +19,7 @@ fn proposal(
   window = window_of(samples, needs.size)
   var accepted = window.select_all()
   _ = window.replay(current, edit accepted)
-  ancestors = all_prerequisites(current, needs)
-  lineages = find_lineages(needs, ancestors)
-  relatives = find_relatives(needs, ancestors)
-  propose(current, needs, ancestors, lineages, relatives, window, accepted, limit, allowance)
+  propose(current, graph_of(needs), window, accepted, limit, allowance)
 }
 
 // Each row is a sample with a letter for each test: x if it rejected the item, . if it passed it,
@@ -270,19 +266,8 @@ fn choose_on_tree(seed: Int, test_count: TreeSize, join_count: JoinCount) {
 
   Tree { tests, needs, samples } = draw_tree(seed, test_count, join_count)
   window = window_of(samples, test_count)
-  ancestors = all_prerequisites(tests, needs)
-  unshared: List<BitSet?> = List.filled(test_count, none)
-  lineages = find_lineages(needs, ancestors)
-  expect propose(
-    tests,
-    needs,
-    ancestors,
-    lineages,
-    unshared,
-    window,
-    Selection.new(),
-    i128.max_value(),
-  ) is not none
+  graph = graph_without_sharing(needs)
+  expect propose(tests, graph, window, Selection.new(), i128.max_value()) is not none
 }
 
 test "lines and trees of prerequisites get the plain proposal, in few passes" (

@@ -2,17 +2,19 @@
 
 import bitset { BitSet }
 
+// A shared test comes with its relatives, which are all of the tests that could be in its group.
+pub type Sharing = unshared | shared(BitSet)
+
 // How many different tests declare this one as a prerequisite.
 spec fn times_needed(test: Int, needs: [List<Size>]) -> Int {
   needs.count(direct => direct.has(test))
 }
 
-// Returns each shared test's relatives, and none for the other tests. `ancestors` has each test's
-// prerequisites, with theirs too.
-pub fn find_relatives(needs: [List<Size>], ancestors: [BitSet]) -> List<BitSet?> {
+// `ancestors` has each test's prerequisites, with theirs too.
+pub fn find_sharing(needs: [List<Size>], ancestors: [BitSet]) -> List<Sharing> {
   claim result.size == needs.size
-  claim every test, relatives in result {
-    (relatives is not none) == (times_needed(test, needs) >= 2)
+  claim every test, sharing in result {
+    (sharing is :shared(_)) == (times_needed(test, needs) >= 2)
   }
 
   var needed = BitSet.new(), needed_again = BitSet.new()
@@ -36,12 +38,11 @@ pub fn find_relatives(needs: [List<Size>], ancestors: [BitSet]) -> List<BitSet?>
   }
 
   List.filled_by(needs.size, test => {
-    if needed_again.has(test) { relatives_of(test, ancestors) } else { none }
+    if needed_again.has(test) { Sharing.shared(relatives_of(test, ancestors)) } else { :unshared }
   })
 }
 
-// Every test that could be in the shared test's group: those that need it, directly or through
-// others, and all of their prerequisites.
+// The tests that need this one, directly or through others, and all of their prerequisites.
 fn relatives_of(shared: Size, ancestors: [BitSet]) -> BitSet {
   var relatives = BitSet.new()
   for test, above in ancestors {

@@ -1,13 +1,8 @@
-import ./greedy { all_prerequisites }
-import ./precedence { first_order }
-
-fn relatives_in(needs: [List<Size>]) -> List<BitSet?> {
-  find_relatives(needs, all_prerequisites(first_order(needs), needs))
-}
+import ./graph { graph_of }
 
 fn shared_tests(needs: [List<Size>]) -> List<Size> {
-  relatives = relatives_in(needs)
-  List.filled_by(needs.size, test => Size(test)).filter(test => relatives[test] is not none)
+  sharing = graph_of(needs).sharing
+  List.filled_by(needs.size, test => Size(test)).filter(test => sharing[test] is :shared(_))
 }
 
 test shared_tests {
@@ -24,6 +19,9 @@ test shared_tests {
 test "a shared test's relatives are the tests that need it, and all of their prerequisites" {
   // 1 is shared by 2 and 3, and 5 by 4 and 6. 4 needs 3 as well, so it links the two.
   needs: List<List<Size>> = [[], [0], [1], [1], [3, 5], [], [5], []]
-  expect relatives_in(needs).filter_map(relatives => relatives?.list())
-    == [[0, 1, 2, 3, 4, 5], [0, 1, 3, 4, 5, 6]]
+  relatives = graph_of(needs).sharing.filter_map(sharing => {
+    if sharing is :shared(set) { set.list() } else { none }
+  })
+
+  expect relatives == [[0, 1, 2, 3, 4, 5], [0, 1, 3, 4, 5, 6]]
 }
