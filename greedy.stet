@@ -62,6 +62,9 @@ fn find_next(waiting: [Size], ancestors: [BitSet], score_of: fn(Size, Score) -> 
 // Returns the greedy order, or none as soon as that's sure to cost more than `limit` on the window.
 // `accepted` is the samples that pass every test. Tests keep their current order where the samples
 // can't tell them apart.
+//
+// Only the package's own tests set `allowance`, to bring the limit on groups within reach of a
+// small chain.
 pub simd fn propose(
   current: [Size],
   graph: Graph,

@@ -38,11 +38,7 @@ inline fn drop_useless(tally: Tally, shared: Size, edit tests: List<Size>, ances
 }
 
 // What's known of the score that a shared test's group grows to.
-type Growth =
-  | crowded(Size)  // It can't grow until this many more of the shared relatives ahead are placed.
-  | unknown
-  | at_most(Score)
-  | exactly(Score)
+type Growth = unknown | at_most(Score) | exactly(Score)
 
 // Finds a shared test's score. Its group starts with the prerequisites that it waits for, and the
 // best of the tests that need it keep joining, each with its own, while that raises the score.
@@ -97,12 +93,9 @@ simd fn grow_group(
 
 // Returns a shared test's score if it beats `to_beat`, and otherwise any score that doesn't. A
 // search may ask many times, so a group that's needed again after it gave up is grown to the end.
-//
-// It returns none if the group may not grow yet.
-inline fn Growth.score(edit self, to_beat: Score, grow: fn(Score) -> Growth) -> Score? {
+inline fn Growth.score(edit self, to_beat: Score, grow: fn(Score) -> Growth) -> Score {
   loop {
     match self {
-      :crowded(_) => return none
       :unknown => self = grow(to_beat)
       :at_most(bound) if beats(bound, to_beat) => self = grow(Score {})
       :at_most(score) | :exactly(score) => return score
@@ -117,16 +110,34 @@ pub const growth_allowance = 1_000_000
 // This many of them may grow however large they are.
 const fewest_groups = 3
 
-// The shared tests that are waiting, in the current order, and what's known of each one's group.
-pub type Groups { waiting: List<Size> = [], growths: List<Growth> = [] }
+// The limit in README.md. A shared test's group doesn't grow while this many of its relatives are
+// shared tests that wait ahead of it.
+fn group_limit(relative_count: Size, allowance: Size) -> Int {
+  max(fewest_groups, allowance / relative_count.pow(2))
+}
+
+// Keeps a shared test's group from growing, until enough of those ahead of it have been placed.
+type Crowding { shared_relatives_ahead: Int = 0, limit: Int = 0 }
+
+fn Crowding.is_at_limit(self) -> Bool { @shared_relatives_ahead >= @limit }
+
+type Group { growth: Growth = :unknown, crowding: Crowding = Crowding {} }
+
+pub type Groups {
+  waiting: List<Size> = [],   // The shared tests that haven't been placed, in the current order.
+  by_test: List<Group> = [],  // Only the entries for those are used.
+}
 
 pub inline fn Groups.new(current: [Size], graph: Graph, allowance: Size) -> Groups {
   if not graph.has_shared_test() { return Groups {} }
-  var groups = Groups { growths: List.filled(current.size, Growth.unknown) }, ahead = BitSet.new()
+  var groups = Groups { by_test: List.filled(current.size, Group {}) }, ahead = BitSet.new()
   for test in current {
-    :shared(set) = graph.sharing[test] else continue
-    excess = set.count_shared(ahead) + 1 - max(fewest_groups, allowance / set.count().pow(2))
-    if excess > 0 { groups.growths[test] = :crowded(excess) }
+    :shared(relatives) = graph.sharing[test] else continue
+    groups.by_test[test].crowding = Crowding {
+      shared_relatives_ahead: relatives.count_shared(ahead),
+      limit: group_limit(relatives.count(), allowance),
+    }
+
     groups.waiting.push(test)
     ahead.add(test)
   }
@@ -149,28 +160,26 @@ pub inline fn Groups.score(
   window: Window,
 ) -> Score {
   if not graph.is_shared(test) { return tally.score(test) }
-  grown = @growths[test].score(to_beat, target => {
-    grow_group(tally, test, target, waiting, graph, window)
-  })
-
-  grown else tally.score(test)
+  edit group = @by_test[test]
+  if group.crowding.is_at_limit() { return tally.score(test) }
+  group.growth.score(to_beat, target => grow_group(tally, test, target, waiting, graph, window))
 }
 
+// Follows the placing of any test, whether or not it's shared.
 pub inline fn Groups.place(edit self, placed: Size, has_lost_survivors: Bool, graph: Graph) {
-  var is_behind = false
+  if graph.is_shared(placed) { @stop_waiting(placed, graph) }
+
+  // A group would grow the same way again, unless it has lost a survivor or a relative.
   for test in @waiting {
-    set = graph.relatives(test)
-    match @growths[test] {
-      :crowded(excess) => if is_behind and set.has(placed) {
-        @growths[test] = if excess == 1 { :unknown } else { :crowded(excess - 1) }
-      }
-
-      // A group would grow the same way again, unless it has lost a survivor or a relative.
-      else => if has_lost_survivors or set.has(placed) { @growths[test] = :unknown }
-    }
-
-    if test == placed { is_behind = true }
+    if has_lost_survivors or graph.relatives(test).has(placed) { @by_test[test].growth = :unknown }
   }
+}
 
-  if is_behind { @waiting.retain(test => test != placed) }
+// Each shared test behind this one that has it as a relative now has one fewer ahead.
+inline fn Groups.stop_waiting(edit self, placed: Size, graph: Graph) {
+  at = @waiting.find(placed) else panic("a test is only placed once")
+  _ = @waiting.remove(at)
+  for behind in @waiting[at..] {
+    if graph.relatives(behind).has(placed) { @by_test[behind].crowding.shared_relatives_ahead -= 1 }
+  }
 }
