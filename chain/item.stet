@@ -1,0 +1,129 @@
+// One item's path: `admit` chooses its route, and `judge` runs its tests by that route.
+part of filterorder
+
+// How an item is run. One that's `charged` isn't sampled, but counts toward a budget.
+type Route = plain | charged | sampled
+
+// Moves on by one item. Most only count down, so they pay nothing for the options.
+inline fn Chain.admit(edit self) -> Route {
+  if @plain_items == 0 { return @choose_route() }
+  @plain_items -= 1
+  :plain
+}
+
+// Every item has its draw, so that neither the quick start nor the budget changes which of the
+// later ones are drawn. `simd` keeps this from being inlined into the caller's loop.
+simd fn Chain.choose_route(edit self) -> Route {
+  is_drawn = @schedule.advance()
+  is_starting = @samples_begun < @options.quick_start
+  if edit @budget is some(kept) {
+    return if kept.admit(is_drawn or is_starting) { :sampled } else { :charged }
+  }
+
+  if is_starting { return :sampled }
+  @plain_items = @schedule.skip_gap()
+  if is_drawn { :sampled } else { :plain }
+}
+
+// Every item comes through here. Each caller claims to call this once, and to run tests in no other
+// way, so that the rules below hold for the whole of the user's call.
+inline fn Chain.judge<Name: Equal + Copy + Owned, E>(
+  edit self,
+  route: Route,
+  now: fn() -> MonotonicTime?,
+  run: fn(Name) -> Verdict fails E,
+) -> Bool fails E {
+  proved require is_between_items(@budget) and (route is not :plain or @budget is none)
+  claim asks_by_name(old @tests) and fails == ask<Name> failed _
+  claim if succeeds { is_what_tests_said<Name>(result, @tests.size) }
+  claim (succeeds and result) == all_pass(@tests, run)
+
+  // A test only runs after its prerequisites have passed, and never runs twice.
+  claim before ask<Name>(test) { runner.is_unlocked<Name>(test, old @graph.needs) }
+
+  claim before ask<Name>(test) {
+    every ask<Name>(earlier) returned _ { earlier != test }
+  }
+
+  // Only a sampled item goes on after a rejection.
+  claim before ask<Name> {
+    route is :sampled or every ask<Name> returned verdict { verdict.passed }
+  }
+
+  claim if fails or route is not :sampled { @has_learned_nothing(old self) }
+  claim if succeeds and route is :sampled { @has_recorded_item(old self) }
+  claim @samples_begun == old @samples_begun + Int(route is :sampled)
+  claim route is :sampled or @owes_review == old @owes_review
+  claim @keeps_or_improves(old self)
+  claim has_charged(old @budget, @budget, verdicts_given<Name>(), failure_cost())
+  claim route is :sampled or @figures()?.overhead == (old self).figures()?.overhead
+
+  prove all_pass(@current_names, run) == all_pass(@tests, run)
+  match route {
+    :plain => {
+      var no_budget: Budget? = none  // Unlike the field, this needn't be tested as the item runs.
+      runner.until_rejected(@current, @current_names, @graph.needs, edit no_budget, () => none, run)
+    }
+    :charged => @judge_charged(now, run)
+    :sampled => @judge_sample(now, run)
+  }
+}
+
+// `simd` keeps this from being inlined into the caller's loop, which would slow the plain items.
+simd fn Chain.judge_charged<Name: Equal + Copy + Owned, E>(
+  edit self,
+  now: fn() -> MonotonicTime?,
+  run: fn(Name) -> Verdict fails E,
+) -> Bool fails E {
+  proved require is_between_items(@budget)
+
+  runner.until_rejected(@current, @current_names, @graph.needs, edit @budget, now, run)
+}
+
+// `simd` keeps this from being inlined into the caller's loop, which would slow the other items.
+simd fn Chain.judge_sample<Name: Equal + Copy + Owned, E>(
+  edit self,
+  now: fn() -> MonotonicTime?,
+  run: fn(Name) -> Verdict fails E,
+) -> Bool fails E {
+  proved require is_between_items(@budget)
+  claim asks_by_name(old @tests) and fails == ask<Name> failed _
+  claim if succeeds { is_what_tests_said<Name>(result, @tests.size) }
+  claim (succeeds and result) == all_pass(old @current_names, run)
+  claim if fails { @has_learned_nothing(old self) } else { @has_recorded_item(old self) }
+  claim @samples_begun == old @samples_begun + 1
+  claim has_charged(old @budget, @budget, verdicts_given<Name>(), failure_cost())
+
+  @begin_sample()
+  passed = if @budget is none {
+    var no_budget: Budget? = none  // As in `judge`, this saves a test for each verdict.
+    runner.all_runnable(
+      @current,
+      @current_names,
+      @graph.needs,
+      edit @scratch,
+      edit no_budget,
+      now,
+      run,
+    )
+  } else {
+    runner.all_runnable(
+      @current,
+      @current_names,
+      @graph.needs,
+      edit @scratch,
+      edit @budget,
+      now,
+      run,
+    )
+  }
+
+  @record()
+  passed
+}
+
+// This comes before the item's tests, so that a sample uses up the quick start even if one fails.
+fn Chain.begin_sample(edit self) {
+  @samples_begun += 1
+  if @samples_begun == @options.quick_start { @owes_review = true }
+}
