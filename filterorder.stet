@@ -19,6 +19,7 @@ import ./budget {
 import ./graph { Graph }
 import ./greedy
 import ./precedence { is_allowed }
+import ./quick_start { QuickStart }
 import ./runner { all_pass, ask, is_what_tests_said, verdicts_given }
 import ./sample { Sample }
 import ./schedule { Schedule }
@@ -113,16 +114,11 @@ pub type Chain<Name: Equal + Copy + Owned> {
   window: Window,
   scratch: Sample,  // Each sample is gathered here, which saves allocating one.
   schedule: Schedule,
+  quick_start: QuickStart,
   budget: Budget?,
 
   // This many of the next items weren't drawn, and have no budget or quick start to see to.
   plain_items: Size = 0,
-
-  // How many items the chain has begun to sample, including those whose calls failed.
-  samples_begun: Int = 0,
-
-  // The quick start has been used up, and its review waits for a sample to be added.
-  owes_review: Bool = false,
 
   // How many samples have been added, including those that have left the window.
   pub readonly sample_count: Int = 0,
@@ -136,7 +132,8 @@ pub type Chain<Name: Equal + Copy + Owned> {
   claim @tests.all_distinct(name => name)
   claim @scratch.bytes.size == @tests.size
   claim @budget?.percent == @options.budget_percent
-  claim @plain_items == 0 or (@budget is none and @samples_begun >= @options.quick_start)
+  claim @quick_start.size == @options.quick_start
+  claim @plain_items == 0 or (@budget is none and not @quick_start.is_under_way())
   claim @window.capacity == @options.window_size and @window.test_count == @tests.size
   claim every pub method {
     @tests == old @tests and @graph.needs == old @graph.needs and @options == old @options
@@ -157,7 +154,7 @@ pub fn Chain.new(
 ) -> Chain<Name> fails SetupError<Name> {
   claim if succeeds { result.tests == tests and result.options == options }
   claim if succeeds {
-    result.window.samples().is_empty() and result.sample_count == 0 and result.samples_begun == 0
+    result.window.samples().is_empty() and result.sample_count == 0 and result.begun_count() == 0
   }
 
   claim if succeeds and options.budget_percent is not none { result.figures() == Figures {} }
@@ -198,6 +195,7 @@ pub fn Chain.new(
     options,
     window,
     schedule: Schedule.new(options.sample_one_in, options.seed),
+    quick_start: QuickStart.new(options.quick_start),
     budget: options.budget_percent.map(percent => Budget.new(percent)),
   }
 }
@@ -264,7 +262,7 @@ pub inline fn Chain.passes<Name: Equal + Copy + Owned, E>(
   claim never uses ask except [Chain.judge]
   claim Chain.judge.calls.size <= 1
   claim before Chain<Name>.judge(_, route) { (route is :sampled) == (old self).samples_item() }
-  claim @samples_begun == old @samples_begun + Int((old self).samples_item())
+  claim @begun_count() == (old self).begun_count() + Int((old self).samples_item())
   claim @has_counted_item(old self, (old self).holds_item_back())
   claim if (old self).is_over_budget() { @figures()?.overhead == (old self).figures()?.overhead }
   claim charge_failure never called
@@ -287,7 +285,7 @@ pub inline fn Chain.passes_timed<Name: Equal + Copy + Owned, E>(
   claim never uses ask except [Chain.judge]
   claim Chain.judge.calls.size <= 1
   claim before Chain<Name>.judge(_, route) { (route is :sampled) == (old self).samples_item() }
-  claim @samples_begun == old @samples_begun + Int((old self).samples_item())
+  claim @begun_count() == (old self).begun_count() + Int((old self).samples_item())
   claim @has_counted_item(old self, (old self).holds_item_back())
   claim if (old self).is_over_budget() { @figures()?.overhead == (old self).figures()?.overhead }
   claim fails or charge_failure never called
@@ -309,7 +307,7 @@ pub fn Chain.sample<Name: Equal + Copy + Owned, E>(
   claim if succeeds { @has_recorded_item(old self) }
   claim never uses ask except [Chain.judge]
   claim Chain.judge.calls.size <= 1
-  claim @samples_begun == old @samples_begun + 1
+  claim @begun_count() == (old self).begun_count() + 1
   claim @has_counted_item(old self, false)
   claim charge_failure never called
 

@@ -15,7 +15,7 @@ inline fn Chain.admit(edit self) -> Route {
 // later ones are drawn. `simd` keeps this from being inlined into the caller's loop.
 simd fn Chain.choose_route(edit self) -> Route {
   is_drawn = @schedule.advance()
-  is_starting = @samples_begun < @options.quick_start
+  is_starting = @quick_start.is_under_way()
   if edit @budget is some(kept) {
     return if kept.admit(is_drawn or is_starting) { :sampled } else { :charged }
   }
@@ -52,8 +52,8 @@ inline fn Chain.judge<Name: Equal + Copy + Owned, E>(
 
   claim if fails or route is not :sampled { @has_learned_nothing(old self) }
   claim if succeeds and route is :sampled { @has_recorded_item(old self) }
-  claim @samples_begun == old @samples_begun + Int(route is :sampled)
-  claim route is :sampled or @owes_review == old @owes_review
+  claim @begun_count() == (old self).begun_count() + Int(route is :sampled)
+  claim route is :sampled or @quick_start.owes_review == old @quick_start.owes_review
   claim @keeps_or_improves(old self)
   claim has_charged(old @budget, @budget, verdicts_given<Name>(), failure_cost())
   claim route is :sampled or @figures()?.overhead == (old self).figures()?.overhead
@@ -91,10 +91,10 @@ simd fn Chain.judge_sample<Name: Equal + Copy + Owned, E>(
   claim if succeeds { is_what_tests_said<Name>(result, @tests.size) }
   claim (succeeds and result) == all_pass(old @current_names, run)
   claim if fails { @has_learned_nothing(old self) } else { @has_recorded_item(old self) }
-  claim @samples_begun == old @samples_begun + 1
+  claim @begun_count() == (old self).begun_count() + 1
   claim has_charged(old @budget, @budget, verdicts_given<Name>(), failure_cost())
 
-  @begin_sample()
+  @quick_start.begin_sample()
   passed = if @budget is none {
     var no_budget: Budget? = none  // As in `judge`, this saves a test for each verdict.
     runner.all_runnable(
@@ -120,10 +120,4 @@ simd fn Chain.judge_sample<Name: Equal + Copy + Owned, E>(
 
   @record()
   passed
-}
-
-// This comes before the item's tests, so that a sample uses up the quick start even if one fails.
-fn Chain.begin_sample(edit self) {
-  @samples_begun += 1
-  if @samples_begun == @options.quick_start { @owes_review = true }
 }

@@ -8,10 +8,8 @@ fn Chain.record(edit self) {
 
   @window.add(@scratch)
   @sample_count += 1
-  if @sample_count % @options.review_every == 0 or @owes_review {
-    @owes_review = false
-    @review()
-  }
+  ends_quick_start = @quick_start.take_review()
+  if ends_quick_start or @sample_count % @options.review_every == 0 { @review() }
 }
 
 fn Chain.review(edit self) {

@@ -7,7 +7,7 @@ pub spec fn Chain.has_rule(self, rule: Prerequisite<Name>) -> Bool {
 }
 
 // How many items the chain has begun to sample, whether or not their calls failed.
-pub spec fn Chain.begun_count(self) -> Int { @samples_begun }
+pub spec fn Chain.begun_count(self) -> Int { @quick_start.samples_begun }
 
 spec fn lists_rule<Name: Equal + Copy + Owned>(
   tests: [Name],
@@ -36,7 +36,7 @@ spec fn Chain.has_recorded_item(self, earlier: Chain<Name>) -> Bool {
 
 // This call's item was drawn, or came in the quick start.
 spec fn Chain.would_sample(self) -> Bool {
-  Schedule.advance returned true or @samples_begun < @options.quick_start
+  Schedule.advance returned true or @begun_count() < @options.quick_start
 }
 
 // Such an item is sampled, or else held back if the chain is over budget as it arrives.
@@ -71,8 +71,7 @@ spec fn Chain.has_learned_nothing(self, earlier: Chain<Name>) -> Bool {
     ..earlier,
     schedule: @schedule,
     plain_items: @plain_items,
-    samples_begun: @samples_begun,
-    owes_review: @owes_review,
+    quick_start: @quick_start,
     scratch: @scratch,
     budget: @budget,
   })
