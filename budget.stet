@@ -71,20 +71,19 @@ pub spec fn is_between_items(budget: Budget?) -> Bool { budget?.is_rejected != t
 
 pub fn Budget.new(percent: Percent) -> Budget { Budget { percent } }
 
+// Whether the chain would sample an item. Only one that's wanted can be held back.
+pub type Demand = unwanted | wanted | requested
+
 // Counts an item as it arrives, and returns whether to sample it.
-pub fn Budget.admit(edit self, would_sample: Bool) -> Bool {
-  is_held_back = would_sample and @is_over()
+pub inline fn Budget.admit(edit self, demand: Demand) -> Bool {
+  is_held_back = demand is :wanted and @is_over()
+  @figures.items += 1
   @figures.held_back += Int(is_held_back)
-  @begin_item()
-  would_sample and not is_held_back
+  @is_rejected = false
+  demand is not :unwanted and not is_held_back
 }
 
 fn Budget.is_over(self) -> Bool { @figures.overhead * 100 > @figures.work * @percent }
-
-pub fn Budget.begin_item(edit self) {
-  @figures.items += 1
-  @is_rejected = false
-}
 
 // Counts one of the latest item's verdicts, if there's a budget. Each is counted as soon as it's
 // given, so none is lost if a later test fails.

@@ -14,7 +14,8 @@ pub module
 part chain/item, chain/lists, chain/review, chain/terms, proofs/setup
 
 import ./budget {
-  Budget, charge_failure, cost_of, failure_cost, has_charged, is_between_items, work_with_failure,
+  Budget, Demand, charge_failure, cost_of, failure_cost, has_charged, is_between_items,
+  work_with_failure,
 }
 import ./graph { Graph }
 import ./greedy
@@ -117,7 +118,8 @@ pub type Chain<Name: Equal + Copy + Owned> {
   quick_start: QuickStart,
   budget: Budget?,
 
-  // This many of the next items weren't drawn, and have no budget or quick start to see to.
+  // This many of the next items weren't drawn, and have no budget or quick start to see to. The
+  // schedule has already moved past them. `admit` says why they're counted here.
   plain_items: Size = 0,
 
   // How many samples have been added, including those that have left the window.
@@ -311,6 +313,6 @@ pub fn Chain.sample<Name: Equal + Copy + Owned, E>(
   claim @has_counted_item(old self, false)
   claim charge_failure never called
 
-  if edit @budget is some(kept) { kept.begin_item() }
-  @judge(:sampled, () => none, run)
+  route = @admit_request()
+  @judge(route, () => none, run)
 }

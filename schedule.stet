@@ -14,7 +14,8 @@ pub type Schedule {
   one_in: Int,
   rng: random.Rng,
 
-  // This many items go by unsampled, and the one after them has been drawn for too.
+  // This many items go by unsampled, and the one after them has been drawn for too. A caller may
+  // take the count with `skip_gap`, and count those items down itself.
   gap: Size = 0,
   gap_ends_in_sample: Bool,
 

@@ -1,10 +1,15 @@
-// One item's path: `admit` chooses its route, and `judge` runs its tests by that route.
+// One item's path. `admit` chooses its route, or `admit_request` does for a sample on request, and
+// then `judge` runs its tests by that route.
 part of filterorder
 
 // How an item is run. One that's `charged` isn't sampled, but counts toward a budget.
 type Route = plain | charged | sampled
 
-// Moves on by one item. Most only count down, so they pay nothing for the options.
+// Moves on by one item.
+//
+// If there's no budget or quick start to see to, `choose_route` moves the schedule's countdown into
+// `plain_items`, so that most items only test this one number. Counting down in the schedule would
+// mean testing for both options on every item, which takes 10% more instructions with 12 tests.
 inline fn Chain.admit(edit self) -> Route {
   if @plain_items == 0 { return @choose_route() }
   @plain_items -= 1
@@ -17,12 +22,19 @@ simd fn Chain.choose_route(edit self) -> Route {
   is_drawn = @schedule.advance()
   is_starting = @quick_start.is_under_way()
   if edit @budget is some(kept) {
-    return if kept.admit(is_drawn or is_starting) { :sampled } else { :charged }
+    demand: Demand = if is_drawn or is_starting { :wanted } else { :unwanted }
+    return if kept.admit(demand) { :sampled } else { :charged }
   }
 
   if is_starting { return :sampled }
   @plain_items = @schedule.skip_gap()
   if is_drawn { :sampled } else { :plain }
+}
+
+// A sample on request uses no draw, and a budget counts it but never holds it back.
+inline fn Chain.admit_request(edit self) -> Route {
+  if edit @budget is some(kept) { _ = kept.admit(:requested) }
+  :sampled
 }
 
 // Every item comes through here. Each caller claims to call this once, and to run tests in no other
