@@ -14,14 +14,14 @@ pub module
 part chain/item, chain/lists, chain/review, chain/terms, proofs/setup
 
 import ./budget {
-  Budget, Demand, charge_failure, cost_of, failure_cost, has_charged, is_between_items,
-  work_with_failure,
+  Budget, Demand, charge_failure, cost_of, failure_cost, has_charged, is_between_items, with_budget,
+  without_budget, work_with_failure,
 }
 import ./graph { Graph }
 import ./greedy
 import ./precedence { is_allowed }
 import ./quick_start { QuickStart }
-import ./runner { all_pass, ask, is_what_tests_said, verdicts_given }
+import ./runner { all_pass, ask, is_what_tests_said, no_clock, to_be_timed, verdicts_given }
 import ./sample { Sample }
 import ./schedule { Schedule }
 import ./window { Window, cost_on_samples, latest }
@@ -270,7 +270,7 @@ pub inline fn Chain.passes<Name: Equal + Copy + Owned, E>(
   claim charge_failure never called
 
   route = @admit()
-  @judge(route, () => none, run)
+  @judge(route, no_clock, run)
 }
 
 // Like `passes`, but a test's cost is the time that it takes, in microseconds. Pass
@@ -293,7 +293,7 @@ pub inline fn Chain.passes_timed<Name: Equal + Copy + Owned, E>(
   claim fails or charge_failure never called
 
   route = @admit()
-  @judge(route, () => now(), name => Verdict { passed: run(name), cost: 0 })
+  @judge(route, () => now(), name => to_be_timed(run(name)))
 }
 
 // Like `passes`, but always samples the item: every test whose prerequisites pass is run, and the
@@ -314,5 +314,5 @@ pub fn Chain.sample<Name: Equal + Copy + Owned, E>(
   claim charge_failure never called
 
   route = @admit_request()
-  @judge(route, () => none, run)
+  @judge(route, no_clock, run)
 }

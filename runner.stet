@@ -34,6 +34,14 @@ pub inline fn ask<Name, E>(
   verdict
 }
 
+// The clock for tests that aren't timed. It gives no time, so `ask` keeps the costs that they
+// report.
+pub inline fn no_clock() -> MonotonicTime? { none }
+
+// The verdict of a test that's timed. `ask` replaces this cost with the time that the test took,
+// unless the item is neither sampled nor charged, when nothing reads it.
+pub inline fn to_be_timed(passed: Bool) -> Verdict { Verdict { passed, cost: 0 } }
+
 // A claim can't count an `ask` that's still running, so it counts these.
 inline fn begin_test(now: fn() -> MonotonicTime?) -> MonotonicTime? { now() }
 

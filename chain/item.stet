@@ -72,10 +72,9 @@ inline fn Chain.judge<Name: Equal + Copy + Owned, E>(
 
   prove all_pass(@current_names, run) == all_pass(@tests, run)
   match route {
-    :plain => {
-      var no_budget: Budget? = none  // Unlike the field, this needn't be tested as the item runs.
-      runner.until_rejected(@current, @current_names, @graph.needs, edit no_budget, () => none, run)
-    }
+    :plain => without_budget((edit budget) => {
+      runner.until_rejected(@current, @current_names, @graph.needs, edit budget, no_clock, run)
+    })
     :charged => @judge_charged(now, run)
     :sampled => @judge_sample(now, run)
   }
@@ -107,28 +106,17 @@ simd fn Chain.judge_sample<Name: Equal + Copy + Owned, E>(
   claim has_charged(old @budget, @budget, verdicts_given<Name>(), failure_cost())
 
   @quick_start.begin_sample()
-  passed = if @budget is none {
-    var no_budget: Budget? = none  // As in `judge`, this saves a test for each verdict.
+  passed = with_budget(edit @budget, (edit budget) => {
     runner.all_runnable(
       @current,
       @current_names,
       @graph.needs,
       edit @scratch,
-      edit no_budget,
+      edit budget,
       now,
       run,
     )
-  } else {
-    runner.all_runnable(
-      @current,
-      @current_names,
-      @graph.needs,
-      edit @scratch,
-      edit @budget,
-      now,
-      run,
-    )
-  }
+  })
 
   @record()
   passed

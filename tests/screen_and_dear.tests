@@ -1,7 +1,6 @@
 // A cheap test and a dear one, with ways to put items through a chain of them. The tests of the
 // quick start and of the budget share these.
 import filterorder { Chain, Verdict }
-import ./stopwatch { Stopwatch }
 
 pub data Down {}
 
