@@ -134,8 +134,7 @@ pub type Chain<Name: Equal + Copy + Owned> {
   claim @tests.all_distinct(name => name)
   claim @scratch.bytes.size == @tests.size
   claim @budget?.percent == @options.budget_percent
-  claim @quick_start.size == @options.quick_start
-  claim @plain_items == 0 or (@budget is none and not @quick_start.is_under_way())
+  claim @plain_items == 0 or (@budget is none and @quick_start.left() == 0)
   claim @window.capacity == @options.window_size and @window.test_count == @tests.size
   claim every pub method {
     @tests == old @tests and @graph.needs == old @graph.needs and @options == old @options
@@ -156,9 +155,10 @@ pub fn Chain.new(
 ) -> Chain<Name> fails SetupError<Name> {
   claim if succeeds { result.tests == tests and result.options == options }
   claim if succeeds {
-    result.window.samples().is_empty() and result.sample_count == 0 and result.begun_count() == 0
+    result.window.samples().is_empty() and result.sample_count == 0
   }
 
+  claim if succeeds { result.quick_start_left() == options.quick_start }
   claim if succeeds and options.budget_percent is not none { result.figures() == Figures {} }
 
   // It has the user's prerequisites, and no others.
@@ -264,7 +264,7 @@ pub inline fn Chain.passes<Name: Equal + Copy + Owned, E>(
   claim never uses ask except [Chain.judge]
   claim Chain.judge.calls.size <= 1
   claim before Chain<Name>.judge(_, route) { (route is :sampled) == (old self).samples_item() }
-  claim @begun_count() == (old self).begun_count() + Int((old self).samples_item())
+  claim @has_used_quick_start(old self, (old self).samples_item())
   claim @has_counted_item(old self, (old self).holds_item_back())
   claim if (old self).is_over_budget() { @figures()?.overhead == (old self).figures()?.overhead }
   claim charge_failure never called
@@ -287,7 +287,7 @@ pub inline fn Chain.passes_timed<Name: Equal + Copy + Owned, E>(
   claim never uses ask except [Chain.judge]
   claim Chain.judge.calls.size <= 1
   claim before Chain<Name>.judge(_, route) { (route is :sampled) == (old self).samples_item() }
-  claim @begun_count() == (old self).begun_count() + Int((old self).samples_item())
+  claim @has_used_quick_start(old self, (old self).samples_item())
   claim @has_counted_item(old self, (old self).holds_item_back())
   claim if (old self).is_over_budget() { @figures()?.overhead == (old self).figures()?.overhead }
   claim fails or charge_failure never called
@@ -309,7 +309,7 @@ pub fn Chain.sample<Name: Equal + Copy + Owned, E>(
   claim if succeeds { @has_recorded_item(old self) }
   claim never uses ask except [Chain.judge]
   claim Chain.judge.calls.size <= 1
-  claim @begun_count() == (old self).begun_count() + 1
+  claim @has_used_quick_start(old self, true)
   claim @has_counted_item(old self, false)
   claim charge_failure never called
 

@@ -148,7 +148,8 @@ pub fn quick_start_ends(
 
   var chain = Chain.new(tests, prerequisites, options)
   for call in calls {
-    invariant chain.begun_count() == Chain.judge_sample.calls.size
+    invariant chain.quick_start_left()
+      == max(0, options.quick_start - Chain.judge_sample.calls.size)
 
     _ = match call {
       :costed(item) => chain.passes(name => item.verdict(name))

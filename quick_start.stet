@@ -1,24 +1,31 @@
 // Has a chain sample its first items, and then brings one review.
 
-pub type QuickStart {
-  pub readonly size: Int,
+type Remaining = Int where it >= 1
 
-  // How many items the chain has begun to sample, including those whose calls failed.
-  pub readonly samples_begun: Int = 0,
+pub type QuickStart =
+  | under_way(Remaining)  // This many more samples have to be begun.
+  | owes_review           // It has been used up, and its review waits for a sample to be added.
+  | over
 
-  // It has been used up, and its review waits for a sample to be added.
-  pub readonly owes_review: Bool = false,
+// How many more samples have to be begun.
+pub spec fn QuickStart.left(self) -> Int {
+  if self is :under_way(left) { left } else { 0 }
 }
 
-pub fn QuickStart.new(size: Int) -> QuickStart { QuickStart { size } }
-
-pub inline fn QuickStart.is_under_way(self) -> Bool { @samples_begun < @size }
+pub fn QuickStart.new(size: Int) -> QuickStart {
+  if size > 0 { :under_way(size) } else { :over }
+}
 
 // This comes before the item's tests, so that a sample uses up one even if its call fails.
-pub fn QuickStart.begin_sample(edit self) {
-  @samples_begun += 1
-  if @samples_begun == @size { @owes_review = true }
+pub inline fn QuickStart.begin_sample(edit self) {
+  if self is :under_way(left) {
+    self = if left == 1 { :owes_review } else { :under_way(left - 1) }
+  }
 }
 
-// This comes after a sample is added. Returns true just once, if that sample brings the review.
-pub fn QuickStart.take_review(edit self) -> Bool { replace(edit @owes_review, false) }
+// This comes after a sample is added. Returns whether that one brings the quick start's review.
+pub inline fn QuickStart.take_review(edit self) -> Bool {
+  if self is not :owes_review { return false }
+  self = :over
+  true
+}

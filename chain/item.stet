@@ -20,7 +20,7 @@ inline fn Chain.admit(edit self) -> Route {
 // later ones are drawn. `simd` keeps this from being inlined into the caller's loop.
 simd fn Chain.choose_route(edit self) -> Route {
   is_drawn = @schedule.advance()
-  is_starting = @quick_start.is_under_way()
+  is_starting = @quick_start is :under_way(_)
   if edit @budget is some(kept) {
     demand: Demand = if is_drawn or is_starting { :wanted } else { :unwanted }
     return if kept.admit(demand) { :sampled } else { :charged }
@@ -64,8 +64,7 @@ inline fn Chain.judge<Name: Equal + Copy + Owned, E>(
 
   claim if fails or route is not :sampled { @has_learned_nothing(old self) }
   claim if succeeds and route is :sampled { @has_recorded_item(old self) }
-  claim @begun_count() == (old self).begun_count() + Int(route is :sampled)
-  claim route is :sampled or @quick_start.owes_review == old @quick_start.owes_review
+  claim @has_used_quick_start(old self, route is :sampled)
   claim @keeps_or_improves(old self)
   claim has_charged(old @budget, @budget, verdicts_given<Name>(), failure_cost())
   claim route is :sampled or @figures()?.overhead == (old self).figures()?.overhead
@@ -102,7 +101,7 @@ simd fn Chain.judge_sample<Name: Equal + Copy + Owned, E>(
   claim if succeeds { is_what_tests_said<Name>(result, @tests.size) }
   claim (succeeds and result) == all_pass(old @current_names, run)
   claim if fails { @has_learned_nothing(old self) } else { @has_recorded_item(old self) }
-  claim @begun_count() == (old self).begun_count() + 1
+  claim @has_used_quick_start(old self, true)
   claim has_charged(old @budget, @budget, verdicts_given<Name>(), failure_cost())
 
   @quick_start.begin_sample()

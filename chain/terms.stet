@@ -6,8 +6,18 @@ pub spec fn Chain.has_rule(self, rule: Prerequisite<Name>) -> Bool {
   lists_rule(@tests, @graph.needs, rule)
 }
 
-// How many items the chain has begun to sample, whether or not their calls failed.
-pub spec fn Chain.begun_count(self) -> Int { @quick_start.samples_begun }
+// How many more samples have to be begun before the quick start is used up.
+pub spec fn Chain.quick_start_left(self) -> Int { @quick_start.left() }
+
+// A sample that's begun uses up one of what's left, whether or not its call fails. Any other item
+// leaves the quick start alone, along with a review that it owes.
+spec fn Chain.has_used_quick_start(self, earlier: Chain<Name>, is_sampled: Bool) -> Bool {
+  if is_sampled {
+    @quick_start_left() == max(0, earlier.quick_start_left() - 1)
+  } else {
+    @quick_start == earlier.quick_start
+  }
+}
 
 spec fn lists_rule<Name: Equal + Copy + Owned>(
   tests: [Name],
@@ -36,7 +46,7 @@ spec fn Chain.has_recorded_item(self, earlier: Chain<Name>) -> Bool {
 
 // This call's item was drawn, or came in the quick start.
 spec fn Chain.would_sample(self) -> Bool {
-  Schedule.advance returned true or @begun_count() < @options.quick_start
+  Schedule.advance returned true or @quick_start_left() > 0
 }
 
 // Such an item is sampled, or else held back if the chain is over budget as it arrives.
