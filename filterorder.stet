@@ -228,7 +228,8 @@ pub fn Chain.offer_order(edit self, names: [Name]) -> Bool fails OrderError<Name
 
   // A valid list is taken exactly when it saves enough.
   claim if succeeds {
-    result == (old self).would_save_enough(names.map(name => Size(@tests.find(name) else 0)))
+    order = names.map(name => Size(@tests.find(name) else 0))
+    result == saves_enough(old @current, order, old @window, @options.min_saving_percent)
   }
 
   claim if succeeds and result { @order() == names and @switch_count == old @switch_count + 1 }
@@ -258,15 +259,11 @@ pub inline fn Chain.passes<Name: Equal + Copy + Owned, E>(
   edit self,
   run: fn(Name) -> Verdict fails E,
 ) -> Bool fails E {
-  claim asks_by_name(old @tests) and fails == ask<Name> failed _
-  claim if succeeds { is_what_tests_said<Name>(result, @tests.size) }
+  claim is_judged_once(old @tests, if succeeds { result } else { none })
   claim (succeeds and result) == all_pass(@tests, run)
   claim never uses ask except [Chain.judge]
-  claim Chain.judge.calls.size <= 1
   claim before Chain<Name>.judge(_, route) { (route is :sampled) == (old self).samples_item() }
-  claim @has_used_quick_start(old self, (old self).samples_item())
-  claim @has_counted_item(old self, (old self).holds_item_back())
-  claim if (old self).is_over_budget() { @figures()?.overhead == (old self).figures()?.overhead }
+  claim @has_admitted_item(old self)
   claim charge_failure never called
 
   route = @admit()
@@ -281,15 +278,11 @@ pub inline fn Chain.passes_timed<Name: Equal + Copy + Owned, E>(
   now: fn() -> MonotonicTime,
   run: fn(Name) -> Bool fails E,
 ) -> Bool fails E {
-  claim asks_by_name(old @tests) and fails == ask<Name> failed _
-  claim if succeeds { is_what_tests_said<Name>(result, @tests.size) }
+  claim is_judged_once(old @tests, if succeeds { result } else { none })
   claim (succeeds and result) == @tests.all(name => run(name) catch _ { false })
   claim never uses ask except [Chain.judge]
-  claim Chain.judge.calls.size <= 1
   claim before Chain<Name>.judge(_, route) { (route is :sampled) == (old self).samples_item() }
-  claim @has_used_quick_start(old self, (old self).samples_item())
-  claim @has_counted_item(old self, (old self).holds_item_back())
-  claim if (old self).is_over_budget() { @figures()?.overhead == (old self).figures()?.overhead }
+  claim @has_admitted_item(old self)
   claim fails or charge_failure never called
 
   route = @admit()
@@ -303,12 +296,10 @@ pub fn Chain.sample<Name: Equal + Copy + Owned, E>(
   edit self,
   run: fn(Name) -> Verdict fails E,
 ) -> Bool fails E {
-  claim asks_by_name(old @tests) and fails == ask<Name> failed _
-  claim if succeeds { is_what_tests_said<Name>(result, @tests.size) }
+  claim is_judged_once(old @tests, if succeeds { result } else { none })
   claim (succeeds and result) == all_pass(@tests, run)
-  claim if succeeds { @has_recorded_item(old self) }
   claim never uses ask except [Chain.judge]
-  claim Chain.judge.calls.size <= 1
+  claim if succeeds { @has_recorded_item(old self) }
   claim @has_used_quick_start(old self, true)
   claim @has_counted_item(old self, false)
   claim charge_failure never called

@@ -36,6 +36,15 @@ spec fn asks_by_name<Name: Equal + Copy + Owned>(tests: [Name]) -> Bool {
     and every ask<Name>(test, name) failed _ { test < tests.size and name == tests[test] }
 }
 
+// The item went through `judge` at most once, and the call's answer is what the tests said. It has
+// none exactly when one of them failed.
+spec fn is_judged_once<Name: Equal + Copy + Owned>(tests: [Name], answer: Bool?) -> Bool {
+  asks_by_name(tests)
+    and Chain.judge.calls.size <= 1
+    and (answer is none) == ask<Name> failed _
+    and if answer is some(passed) { is_what_tests_said<Name>(passed, tests.size) }
+}
+
 // The window's newest sample is this call's item, and the others are the latest that it had before.
 spec fn Chain.has_recorded_item(self, earlier: Chain<Name>) -> Bool {
   @window.samples().last() is some(newest)
@@ -74,6 +83,13 @@ spec fn Chain.has_counted_item(self, earlier: Chain<Name>, is_held_back: Bool) -
   }
 }
 
+// The quick start and the budget have followed this call's item, which wasn't requested.
+spec fn Chain.has_admitted_item(self, earlier: Chain<Name>) -> Bool {
+  @has_used_quick_start(earlier, earlier.samples_item())
+    and @has_counted_item(earlier, earlier.holds_item_back())
+    and if earlier.is_over_budget() { @figures()?.overhead == earlier.figures()?.overhead }
+}
+
 // Nothing has changed but the countdown to the next sample, the quick start, the figures and the
 // scratch space.
 spec fn Chain.has_learned_nothing(self, earlier: Chain<Name>) -> Bool {
@@ -91,16 +107,16 @@ spec fn Chain.has_learned_nothing(self, earlier: Chain<Name>) -> Bool {
 spec fn Chain.keeps_or_improves(self, earlier: Chain<Name>) -> Bool {
   opaque
 
-  before = cost_on_samples(earlier.current, @window.samples())
-  after = cost_on_samples(@current, @window.samples())
   @current == earlier.current
-    or (after < before and 100 * after <= (100 - earlier.options.min_saving_percent) * before)
+    or saves_enough(earlier.current, @current, @window, earlier.options.min_saving_percent)
 }
 
-spec fn Chain.would_save_enough(self, order: [Size]) -> Bool {
-  before = cost_on_samples(@current, @window.samples())
-  after = cost_on_samples(order, @window.samples())
-  after < before and 100 * after <= (100 - @options.min_saving_percent) * before
+// The proposed order costs less on the window, by at least this much. `is_worthwhile` is the code
+// that this checks, so the two are kept apart.
+spec fn saves_enough(current: [Size], proposed: [Size], window: Window, percent: Int) -> Bool {
+  before = cost_on_samples(current, window.samples())
+  after = cost_on_samples(proposed, window.samples())
+  after < before and 100 * after <= (100 - percent) * before
 }
 
 // No name is listed twice, each rule names two of the tests, and this order keeps all of the rules.
