@@ -11,6 +11,7 @@ pub type Graph {
   pub readonly ancestors: List<BitSet>,  // Those, with theirs too.
   pub readonly lineages: List<Lineage>,  // The same, in a form whose costs are quick to add up.
   pub readonly sharing: List<Sharing>,
+  pub readonly has_shared_test: Bool,
 }
   claim are_ancestors(@ancestors, @needs)
 
@@ -22,11 +23,11 @@ pub fn Graph.new(take needs: List<List<Size>>, order: [Size]) -> Graph {
   ancestors = all_prerequisites(order, needs)
   lineages = find_lineages(needs, ancestors)
   sharing = find_sharing(needs, ancestors)
-  Graph { needs, ancestors, lineages, sharing }
+  has_shared_test = sharing.any(test => test is :shared(_))
+  Graph { needs, ancestors, lineages, sharing, has_shared_test }
 }
 
 pub inline fn Graph.is_shared(self, test: Size) -> Bool { @sharing[test] is :shared(_) }
-pub inline fn Graph.has_shared_test(self) -> Bool { @sharing.any(test => test is :shared(_)) }
 
 pub inline fn Graph.relatives(self, shared: Size) -> read BitSet {
   :shared(relatives) = @sharing[shared] else panic("only a shared test has relatives")

@@ -4,7 +4,11 @@ pub fn graph_of(needs: [List<Size>]) -> Graph { Graph.new(needs, first_order(nee
 
 // A graph on which no group grows, for a test that counts the rest of a review's work.
 pub fn graph_without_sharing(needs: [List<Size>]) -> Graph {
-  Graph { ..graph_of(needs), sharing: List.filled(needs.size, Sharing.unshared) }
+  Graph {
+    ..graph_of(needs),
+    sharing: List.filled(needs.size, Sharing.unshared),
+    has_shared_test: false,
+  }
 }
 
 test "a test's ancestors are its prerequisites, with theirs too" {

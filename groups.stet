@@ -129,7 +129,7 @@ pub type Groups {
 }
 
 pub inline fn Groups.new(current: [Size], graph: Graph, allowance: Size) -> Groups {
-  if not graph.has_shared_test() { return Groups {} }
+  if not graph.has_shared_test { return Groups {} }
   var groups = Groups { by_test: List.filled(current.size, Group {}) }, ahead = BitSet.new()
   for test in current {
     :shared(relatives) = graph.sharing[test] else continue
@@ -167,6 +167,7 @@ pub inline fn Groups.score(
 
 // Follows the placing of any test, whether or not it's shared.
 pub inline fn Groups.place(edit self, placed: Size, has_lost_survivors: Bool, graph: Graph) {
+  if @is_empty() { return }
   if graph.is_shared(placed) { @stop_waiting(placed, graph) }
 
   // A group would grow the same way again, unless it has lost a survivor or a relative.
