@@ -85,21 +85,6 @@ pub inline fn Budget.admit(edit self, demand: Demand) -> Bool {
 
 fn Budget.is_over(self) -> Bool { @figures.overhead * 100 > @figures.work * @percent }
 
-// Runs an item's tests with the chain's budget, and only tests once for whether there is one.
-pub inline fn with_budget<E>(
-  edit budget: Budget?,
-  run_tests: fn(edit Budget?) -> Bool fails E,
-) -> Bool fails E {
-  if budget is none { without_budget(run_tests) } else { run_tests(edit budget) }
-}
-
-// The compiler can see that this stand-in stays none. It would test the chain's own field at each
-// verdict, which takes up to 7% more instructions.
-pub inline fn without_budget<E>(run_tests: fn(edit Budget?) -> Bool fails E) -> Bool fails E {
-  var budget: Budget? = none
-  run_tests(edit budget)
-}
-
 // Counts one of the latest item's verdicts, if there's a budget. Each is counted as soon as it's
 // given, so none is lost if a later test fails.
 pub inline fn charge(edit budget: Budget?, verdict: Verdict) {

@@ -14,8 +14,8 @@ pub module
 part chain/item, chain/lists, chain/review, chain/terms, proofs/setup
 
 import ./budget {
-  Budget, Demand, charge_failure, cost_of, failure_cost, has_charged, is_between_items, with_budget,
-  without_budget, work_with_failure,
+  Budget, Demand, charge_failure, cost_of, failure_cost, has_charged, is_between_items,
+  work_with_failure,
 }
 import ./graph { Graph }
 import ./greedy

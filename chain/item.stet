@@ -71,9 +71,13 @@ inline fn Chain.judge<Name: Equal + Copy + Owned, E>(
 
   prove all_pass(@current_names, run) == all_pass(@tests, run)
   match route {
-    :plain => without_budget((edit budget) => {
-      runner.until_rejected(@current, @current_names, @graph.needs, edit budget, no_clock, run)
-    })
+    :plain => {
+      // The compiler can see that this stand-in stays none. It would test the chain's own field at
+      // each verdict, which takes up to 7% more instructions. A helper can't hide it, since
+      // `passes` can't prove that it charges for no failure if the runner is called in a closure.
+      var no_budget: Budget? = none
+      runner.until_rejected(@current, @current_names, @graph.needs, edit no_budget, no_clock, run)
+    }
     :charged => @judge_charged(now, run)
     :sampled => @judge_sample(now, run)
   }
@@ -105,17 +109,13 @@ simd fn Chain.judge_sample<Name: Equal + Copy + Owned, E>(
   claim has_charged(old @budget, @budget, verdicts_given<Name>(), failure_cost())
 
   @quick_start.begin_sample()
-  passed = with_budget(edit @budget, (edit budget) => {
-    runner.all_runnable(
-      @current,
-      @current_names,
-      @graph.needs,
-      edit @scratch,
-      edit budget,
-      now,
-      run,
-    )
-  })
+  needs = @graph.needs
+  passed = if @budget is none {
+    var no_budget: Budget? = none  // As in `judge`. It saves 3% of a sample's instructions.
+    runner.all_runnable(@current, @current_names, needs, edit @scratch, edit no_budget, now, run)
+  } else {
+    runner.all_runnable(@current, @current_names, needs, edit @scratch, edit @budget, now, run)
+  }
 
   @record()
   passed
