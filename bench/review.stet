@@ -14,7 +14,7 @@ fn time_parser(test_count: Size, is_parser_first: Bool, other_cost: Size) -> Dur
   checks_end = 1 + test_count / 2
   numbers = List.filled_by(test_count, test => Int(test))
   rules = numbers[1..checks_end].map(then => Prerequisite { first: parser, then })
-  tests = if is_parser_first { numbers } else { numbers[checks_end..] + numbers[..checks_end] }
+  tests = if is_parser_first { copy numbers } else { numbers[checks_end..] + numbers[..checks_end] }
   time_review(tests, rules, item => {
     rejecter = 1 + item * 101 % (test_count - 1)
     numbers.map(test => Verdict {
