@@ -1,7 +1,16 @@
 # filterorder
-When every item has to pass several tests, their order decides how much work is wasted. This Stet package finds a good order as items go by, and changes it when the costs or the rejection rates do. It notices tests that reject the same items, and keeps to the prerequisites that you declare.
+When every item has to pass several tests, the order of those tests decides how much work is wasted. This Stet package finds a good order as items go by, and changes it when the costs or the rejection rates do. It notices tests that reject the same items, and keeps to the prerequisites that you declare.
 
-Add it with `stet add PATH/TO/filterorder local/filterorder`.
+## Try it
+Make a project, and add the package to it.
+
+```sh
+stet new addresses tool empty
+cd addresses
+stet add PATH/TO/filterorder local/filterorder
+```
+
+Put this in src/main.stet. It checks e-mail addresses with three tests, one of which can only run after another has passed.
 
 ```stet
 import local/filterorder { Chain, Prerequisite, Verdict }
@@ -31,37 +40,105 @@ fn main() {
     }
   }
 
-  Console.print("{kept} {chain.order()}")  // 10000 [is_short, has_at, is_dot_org]
+  Console.print("{kept} {chain.order()}")
 }
 ```
 
-demo/main.stet screens a day of comments whose abuse keeps changing, at under a third of the cost of the order that its tests were written in. Build it with `stet build demo/main.stet -o tmp/demo`.
+`stet run src/main.stet` prints how many addresses passed, and the order that the chain has settled on. The cheap test of length has moved to the front.
 
-## Calls
+```text
+10000 [is_short, has_at, is_dot_org]
+```
+
+**Declare every prerequisite.** Any test may be moved ahead of any other, and a few items go on to further tests after they've been rejected. So if one test relies on another having passed, say so.
+
+For a larger example, run `stet run demo/main.stet` in this package's folder. It screens a day of comments whose abuse keeps changing, at under a third of the cost of the order that its tests were written in.
+
+## How it works
+A *chain* holds your tests and their current order. You call `passes` for each item, with a function that runs one test and returns its verdict and its cost. Most items stop at their first rejection.
+
+About one item in 64 is *drawn*, which means that it's picked at random to be *sampled*. A sampled item meets every test whose prerequisites pass, even after a rejection, so the chain learns what each test rejects and what it costs. The chain keeps the latest 256 samples, which are called the *window*.
+
+After every 32 samples comes a *review*. The chain works out a new order from the window, and switches to it if that would have cost at least 5% less on those samples. So the first review comes after about 2,000 items, and the window spans about 16,000. Options can change all of these numbers.
+
+You may not need these, which are described further down:
+- A *quick start* samples the first items without waiting for them to be drawn, and then brings a review.
+- A *budget* limits what sampling may cost. An item's *work* is what its tests cost up to and including its first rejection, and its *overhead* is what any later ones cost. The chain keeps totals of both, among its *figures*, and *holds back* from sampling while overhead is too large a share of work.
+- An *offer* hands the chain an order of your own, with `offer_order`.
+- You can time the tests with `passes_timed` in place of giving their costs, or *request* that an item is sampled with `sample`.
+
+## What's proved, and what's only tested
+The compiler proves that every order keeps your prerequisites, that reordering never changes which items pass if the tests have no side effects, and that the order only changes to one that costs less on the window. That the chain finds a good order, and does so quickly, is only tested. To check all of it, run `stet prove --thorough` and then `stet test --thorough --scripts`.
+
+### What's proved
+**Starting a chain**
+- `Chain.new` accepts every list that has no repeated name, no unknown name and no cycle, and never panics. If it refuses a list, the fault that it names is really there. The chain has your prerequisites and no others.
+
+**Running an item,** with `passes`, `passes_timed` or `sample`
+- A test only runs on an item after its prerequisites have passed it, and never twice, even while sampling. An item that isn't sampled stops at its first rejection.
+- An item passes only if every test ran and passed it, and is rejected only if a test rejected it. The call only fails if a test did.
+- If the tests have no side effects, an item passes exactly when all of them pass it. The order, the options, sampling and offers make no difference to that. But if a test can fail, they may decide whether another item is rejected or its call fails.
+
+**Sampling**
+- `passes` and `passes_timed` sample an item exactly when it's drawn at random or comes in the quick start, and the chain isn't over budget as it arrives. `sample` always does.
+- Each sample that's begun, on request or not, uses up one of the quick start, even if its call fails, and nothing else does. So however many calls fail, a quick start of N begins at most N samples that weren't drawn or requested.
+- A sampled item's verdicts and costs become the window's newest sample, and the window holds exactly the latest `window_size` samples. An item that isn't sampled, or a call that fails, leaves the window and the order alone.
+- A sample only skips a test if a prerequisite didn't pass. Skipping it never changes what a valid order would cost on that item.
+
+**The order**
+- Every order is valid: it has each test exactly once, after its prerequisites. That covers the first order, and every one that a review or an offer brings.
+- The order only changes to one that costs less on the window, by at least `min_saving_percent`. An order's cost is what each sample would pay, up to and including its first rejection.
+- `offer_order` refuses a list exactly when it isn't a valid order, and the fault that it names is really there.
+- It takes a valid list exactly when that saves enough. Then `order()` is that list, there's one more switch, and nothing else has changed. If it refuses the list or returns false, nothing has changed at all.
+- A review gives extra credit to a *shared* test, which is one that two or more different tests declare as a prerequisite. The function that looks for those finds exactly them. That the chain gives it your prerequisites, and what a review does with its answer, are only tested.
+
+**The budget**
+- A chain has figures exactly when it has a budget. They start at 0. Each item adds exactly itself, its work, its overhead and whether it was held back, even if its call fails. So work and overhead add up to the costs of the tests that gave a verdict, plus what was charged for a failure. Only a timed call that fails is charged for one, which is overhead if the item was already rejected, and otherwise work. That such a call is charged the time that the test took is only tested.
+- Unless you request samples, overhead never exceeds the budget by more than the overhead of one item, the latest that had any.
+
+### Where the proofs stop
+- They're for chains whose tests are named by Ints, with any verdicts and costs. Other kinds of name are only tested.
+- Apart from `Chain.new`, they cover the calls that don't panic. That a stream never makes the chain panic is only tested.
+- They don't say that the chain ever finds a better order. One whose reviews changed nothing would satisfy them all, and so would one that drew no items for sampling, or all of them.
+- They say nothing about how long a call takes.
+
+### What's only tested
+Examples, a model and a plain version of the whole chain are used to test:
+- what the first order is, which order a review proposes, including how it scores shared tests, and that a worthwhile one is adopted at the next review
+- when reviews come, including the one that ends a quick start
+- that an item meets its tests in the sequence that `order()` shows, and how reviews count in `switch_count`
+- which items are drawn and how often, and that neither a budget nor a quick start changes that
+- that the cost which `passes_timed` records and counts in the figures is the time that the test took, even if it failed, and when it reads the clock
+- how the time of a review grows with no shared test or with one, and that none stalls with 1,000 tests in the shapes that are listed under "Speed and memory"
+
+### What's checked at run time
+A negative cost or an option out of range panics where it's written, and `Cost.of`, `Count.of`, `SampleCount.of` and `Percent.of` check a number from outside. An index or a sum that isn't proved to fit is checked, and would panic sooner than give a wrong answer.
+
+## Calls and options
 | Call | What it does |
 |-|-|
 | `Chain.new(tests, prerequisites, options)` | Starts a chain. A test's name can be a variant's case, a Text or a whole number. It fails on a duplicate name, an unknown name or a cycle. |
 | `passes(run)` | Says whether an item passes. `run` applies the named test, and returns its verdict and its cost, a whole number of 0 or more in any unit. |
-| `passes_timed(() => Clock.monotonic(), run)` | The same, but `run` returns a Bool and the cost is the time taken. Only sampled items read the clock, unless there's a budget, when every test is timed. It counts microseconds, so for quicker tests give `passes` an estimate. It panics if your clock goes backward. |
-| `sample(run)` | Like `passes`, but always samples, even over budget. Use it to train a chain on known items, or if you run most items yourself in `order()`. |
+| `passes_timed(() => Clock.monotonic(), run)` | Does the same, but `run` returns a Bool and the cost is the time taken. Only sampled items read the clock, unless there's a budget, when every test is timed. It counts microseconds, so for quicker tests give `passes` an estimate. It panics if your clock goes backward. |
+| `sample(run)` | Runs an item as `passes` does, but always samples it, even over budget. Use it to train a chain on known items, or if you run most items yourself in `order()`. |
 | `order()` | Returns the current order. |
 | `offer_order(names)` | Hands the chain an order, which it takes at once if that saves `min_saving_percent` on the window. Says whether the order changed. It fails on a list that isn't a valid order. |
 | `figures()` | Returns what the chain has spent, or none if it has no budget. |
-| `tests`, `sample_count`, `switch_count` | Your list, how many samples were added, and how many times the order changed. |
+| `tests`, `sample_count`, `switch_count` | These fields hold your list, how many samples were added, and how many times the order changed. |
 
 | Option | Default | Meaning |
 |-|-|-|
 | `sample_one_in` | 64 | On average, one item in this many is sampled. |
-| `window_size` | 256 | How many of the latest samples are kept. |
-| `review_every` | 32 | How many samples come between reviews of the order. |
-| `min_saving_percent` | 5 | How much less a new order has to cost on the window. |
-| `seed` | 0 | Decides which items are sampled. |
+| `window_size` | 256 | The window keeps this many of the latest samples. |
+| `review_every` | 32 | A review comes each time that this many samples have been added. |
+| `min_saving_percent` | 5 | A new order has to cost this much less on the window. |
+| `seed` | 0 | This decides which items are drawn. |
 | `quick_start` | 0 | Every item is sampled until this many samples have been begun, and then the order is reviewed. |
-| `budget_percent` | none | From 0 to 100. Sampling waits while its overhead is more than this much of the work. |
+| `budget_percent` | none | Sampling waits while overhead is more than this percentage of work. It can be from 0 to 100. |
 
-With these, the first review comes after about 2,000 items, and the window spans about 16,000. For a few slow items, use a quick start, or lower `sample_one_in` and `review_every`.
+For a few slow items, use a quick start, or lower `sample_one_in` and `review_every`.
 
-**Declare every prerequisite.** A test may be moved ahead of any other, and a sampled item goes on after a rejection. So if one test relies on another having passed, say so. If `run` fails, the call fails, so a test that can fail may do so on a sampled item that has already been rejected, or on one that another order would simply have rejected.
+**If `run` fails, the call fails.** So a test that can fail may do so on a sampled item that has already been rejected, or on one that another order would simply have rejected.
 
 ## A budget and a quick start
 **Use a quick start when a run is short,** or when your list may be in a poor order and the first 2,000 items matter. With `quick_start: 32`, the first review comes after 32 items. Samples on request count toward it, and the usual reviews come when they would anyway. A sampled item whose call fails uses one up too, so a test that's down can't keep a quick start going. Such a call adds no sample and brings no review, so if it's the one that ends the quick start, that review comes with the next sample that's added.
@@ -113,9 +190,13 @@ Neither option shifts the random choice. Past the quick start, the chain would s
 **Use `offer_order` when you know of a better order than the chain has found.** A review is greedy, and can miss one. And if several workers each have a chain, one can pass its `order()` to the others, so that they needn't wait for their next review. Unlike starting a new chain, this keeps the samples, the counts and the figures.
 
 ```stet
-changed = chain.offer_order(other_chain.order()) catch error {
-  Log.line("{error}")  // Such as "the order leaves out is_short".
-  false
+import local/filterorder { Chain, Verdict }
+
+fn main() {
+  var chain = Chain<Text>.new(["dear", "screen"])
+  _ = chain.sample(name => Verdict { passed: name == "dear", cost: 10 })
+  changed = chain.offer_order(["screen", "dear"])
+  Console.print("{changed} {chain.switch_count}")  // true 1
 }
 ```
 
@@ -133,9 +214,9 @@ A list that isn't a valid order fails with an `OrderError` for one of its faults
 The call runs no test, and isn't an item, a sample or a review. It doesn't change which items are drawn, the quick start or the count toward the next review. The order isn't pinned, so a later review may replace it.
 
 ## How it chooses
-A sampled item meets every test whose prerequisites pass. At a review, the first test is the one that rejects the most of the window for its cost. The second is chosen the same way from the samples that survive the first, and so on. A test is scored together with the prerequisites that it still waits for, so a parser that rejects nothing moves up if one of the tests that it unlocks is worth it. This is greedy, and needn't find the best order.
+At a review, the first test is the one that rejects the most of the window for its cost. The second is chosen the same way from the samples that survive the first, and so on. A test is scored together with the prerequisites that it still waits for, so a parser that rejects nothing moves up if one of the tests that it unlocks is worth it. This is greedy, and needn't find the best order.
 
-A test is *shared* if two or more different tests declare it as a prerequisite, as checks on a record's fields do with its parser. Those can repay it together. Each time that the next test is chosen, a shared test that's waiting is scored by a group that grows:
+A test is shared if two or more different tests declare it as a prerequisite, as checks on a record's fields do with its parser. Those can repay it together. Each time that the next test is chosen, a shared test that's waiting is scored by a group that grows:
 1. The group starts as the shared test and the prerequisites that it waits for.
 2. The candidates are the waiting tests outside the group that need the shared test, directly or through others. Each is scored with its waiting prerequisites that aren't in the group, on the samples that survive both the placed tests and the group.
 3. The best candidate joins, with those prerequisites, if that raises what the group rejects for its cost. Each test is paid for once, and each rejected sample counts once. Of candidates that tie, the best is the earliest in the current order.
@@ -148,9 +229,9 @@ So checks that reject different items add up, those that reject the same items d
 ## Speed and memory
 bench/main.stet runs two streams whose tests take about 3 ns each. On one core of a recent Xeon, 100 million records through 12 tests take about 2.6 s, and 10 million through 200 about 1 s. Most of that is the tests themselves, and the branches on their verdicts. Samples and reviews are about an eighth of the first, and a quarter of the second.
 
-A chain with neither a budget nor a quick start is no slower for them, and nor is one whose quick start is over. A budget adds about 8 ns an item with six quick tests, and in `passes_timed` two readings of the clock for each test that runs.
+A quick start costs nothing once it's over. A budget adds about 8 ns an item with six quick tests, and in `passes_timed` two readings of the clock for each test that runs.
 
-With 1,000 tests and the default window, an offer takes about 1 ms or less if there are few prerequisites, and 10 to 20 ms if each test needs all of the earlier ones. A chain that gets none pays nothing for the call.
+With 1,000 tests and the default window, an offer takes about 1 ms or less if there are few prerequisites, and 10 to 20 ms if each test needs all of the earlier ones.
 
 The window takes a byte for each test and sample while every cost is under 128, and another byte for each further 7 bits of the largest cost so far. So 200 tests take 50 KB. Reviews slow down in step with those bytes, so don't report costs in a finer unit than you need. Choosing the items to sample is quickest if `sample_one_in` is a power of two.
 
@@ -174,50 +255,6 @@ Shared tests that are behind one another, or that the same tests need, each grow
 | Stages of 100 | 0.2 s | 0.6 s |
 | Up to half are loaders, and the others need some or all of them | 0.2 s | 1 s |
 | A quarter are loaders that all the others need, and half are also in stages | 0.2 s | 1.3 s |
-| The same, but that half need one another at random | 0.2 s | 3 s |
+| The same, but that half need one another at random | 0.2 s | 3.0 to 5.2 s |
 
-The last is the worst that was found. With 100 tests, none took over 30 ms. More tests or a larger window take longer.
-
-## What's proved
-**Starting a chain**
-- `Chain.new` accepts every list that has no repeated name, no unknown name and no cycle, and never panics. If it refuses a list, the fault that it names is really there. The chain has your prerequisites and no others.
-
-**Running an item,** with `passes`, `passes_timed` or `sample`
-- A test only runs on an item after its prerequisites have passed it, and never twice, even while sampling. An item that isn't sampled stops at its first rejection.
-- An item passes only if every test ran and passed it, and is rejected only if a test rejected it. The call only fails if a test did.
-- If the tests have no side effects, an item passes exactly when all of them pass it. The order, the options, sampling and offers make no difference to that. But if a test can fail, they may decide whether another item is rejected or its call fails.
-
-**Sampling**
-- `passes` and `passes_timed` sample an item exactly when it's drawn at random or comes in the quick start, and the chain isn't over budget as it arrives. `sample` always does.
-- Each sample that's begun, on request or not, uses up one of the quick start, even if its call fails, and nothing else does. So however many calls fail, a quick start of N begins at most N samples that weren't drawn or requested.
-- A sampled item's verdicts and costs become the window's newest sample, and the window holds exactly the latest `window_size` samples. An item that isn't sampled, or a call that fails, leaves the window and the order alone.
-- A sample only skips a test if a prerequisite didn't pass. Skipping it never changes what a valid order would cost on that item.
-
-**The order**
-- Every order is valid: it has each test exactly once, after its prerequisites. That covers the first order, and every one that a review or an offer brings.
-- The order only changes to one that costs less on the window, by at least `min_saving_percent`. An order's cost is what each sample would pay, up to and including its first rejection.
-- `offer_order` refuses a list exactly when it isn't a valid order, and the fault that it names is really there.
-- It takes a valid list exactly when that saves enough. Then `order()` is that list, there's one more switch, and nothing else has changed. If it refuses the list or returns false, nothing has changed at all.
-- A test is shared exactly when two or more different tests declare it as a prerequisite. That's proved of the function that finds shared tests. That the chain gives it your prerequisites, and what a review does with its answer, are only tested.
-
-**The budget**
-- A chain has figures exactly when it has a budget. They start at 0. Each item adds exactly itself, its work, its overhead and whether it was held back, even if its call fails. So work and overhead add up to the costs of the tests that gave a verdict, plus what was charged for a failure. Only a timed call that fails is charged for one, which is overhead if the item was already rejected, and otherwise work. That such a call is charged the time that the test took is only tested.
-- Unless you request samples, overhead never exceeds the budget by more than the overhead of one item, the latest that had any.
-
-### Where the proofs stop
-- They're for chains whose tests are named by Ints, with any verdicts and costs. Other kinds of name are only tested.
-- Apart from `Chain.new`, they cover the calls that don't panic. That a stream never makes the chain panic is only tested.
-- They don't say that the chain ever finds a better order. One whose reviews changed nothing would satisfy them all, and so would one that drew no items for sampling, or all of them.
-- They say nothing about how long a call takes.
-
-### What's only tested
-These are tested against a model, a plain version of the whole chain and examples:
-- what the first order is, which order a review proposes, including how a shared test's group grows and the limit on that, and that a worthwhile one is adopted at the next review
-- when reviews come, including the one that ends a quick start
-- that an item meets its tests in the sequence that `order()` shows, and how reviews count in `switch_count`
-- which items are drawn and how often, and that neither a budget nor a quick start changes that
-- that the cost which `passes_timed` records and counts in the figures is the time that the test took, even if it failed, and when it reads the clock
-- how the time of a review grows with no shared test or with one, and that none stalls with 1,000 tests in the shapes above
-
-### What's checked at run time
-A negative cost or an option out of range panics where it's written, and `Cost.of`, `Count.of`, `SampleCount.of` and `Percent.of` check a number from outside. An index or a sum that isn't proved to fit is checked, and would panic sooner than give a wrong answer.
+The last is the worst that was found, and its time varies from run to run. bench/shapes.stet fails if a review takes over 5 s, so that shape can make a full run fail. With 100 tests, none took over 30 ms. More tests or a larger window take longer.
