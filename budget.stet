@@ -76,11 +76,14 @@ pub type Demand = unwanted | wanted | requested
 
 // Counts an item as it arrives, and returns whether to sample it.
 pub inline fn Budget.admit(edit self, demand: Demand) -> Bool {
-  is_held_back = demand is :wanted and @is_over()
   @figures.items += 1
-  @figures.held_back += Int(is_held_back)
   @is_rejected = false
-  demand is not :unwanted and not is_held_back
+  if demand is :wanted and @is_over() {
+    @figures.held_back += 1
+    return false
+  }
+
+  demand is not :unwanted
 }
 
 fn Budget.is_over(self) -> Bool { @figures.overhead * 100 > @figures.work * @percent }

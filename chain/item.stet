@@ -108,7 +108,8 @@ simd fn Chain.judge_sample<Name: Equal + Copy + Owned, E>(
   claim @has_used_quick_start(old self, true)
   claim has_charged(old @budget, @budget, verdicts_given<Name>(), failure_cost())
 
-  @quick_start.begin_sample()
+  // Testing this here saves every later sample from writing the quick start back.
+  if @quick_start is :under_way(_) { @quick_start.begin_sample() }
   needs = @graph.needs
   passed = if @budget is none {
     var no_budget: Budget? = none  // As in `judge`. It saves 3% of a sample's instructions.
