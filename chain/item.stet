@@ -67,6 +67,7 @@ inline fn Chain.judge<Name: Equal + Copy + Owned, E>(
   claim @has_used_quick_start(old self, route is :sampled)
   claim @keeps_or_improves(old self)
   claim has_charged(old @budget, @budget, verdicts_given<Name>(), failure_cost())
+  claim fails or charge_failure never called
   claim route is :sampled or @figures()?.overhead == (old self).figures()?.overhead
 
   prove all_pass(@current_names, run) == all_pass(@tests, run)
@@ -107,6 +108,7 @@ simd fn Chain.judge_sample<Name: Equal + Copy + Owned, E>(
   claim if fails { @has_learned_nothing(old self) } else { @has_recorded_item(old self) }
   claim @has_used_quick_start(old self, true)
   claim has_charged(old @budget, @budget, verdicts_given<Name>(), failure_cost())
+  claim fails or charge_failure never called
 
   // Testing this here saves every later sample from writing the quick start back.
   if @quick_start is :under_way(_) { @quick_start.begin_sample() }
