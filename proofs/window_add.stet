@@ -93,6 +93,7 @@ proof fn slot_after_write(before: Window, after: Window, sample: Sample, slot: I
   claim after.sample_at(first, lane)
     == if other == slot { sample.verdicts() } else { before.sample_at(first, lane) }
 
+  // The slot's rows are all stored, so none of its bytes counts as a missing zero.
   prove first + count <= after.planes[0].size
   if other == slot {
     prove every test in 0..count {
