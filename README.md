@@ -90,7 +90,7 @@ The compiler proves that every order keeps your prerequisites, that reordering n
 - The order only changes to one that costs less on the window, by at least `min_saving_percent`. An order's cost is what each sample would pay, up to and including its first rejection.
 - `offer_order` refuses a list exactly when it isn't a valid order, and the fault that it names is really there.
 - It takes a valid list exactly when that saves enough. Then `order()` is that list, there's one more switch, and nothing else has changed. If it refuses the list or returns false, nothing has changed at all.
-- A review gives extra credit to a *shared* test, which is one that two or more different tests declare as a prerequisite. The function that looks for those finds exactly them. That the chain gives it your prerequisites, and what a review does with its answer, are only tested.
+- The function that finds *shared* tests, which a review scores in a special way, finds exactly those that two or more different tests declare as a prerequisite. That the chain gives it your prerequisites, and what a review does with its answer, are only tested.
 
 **The budget**
 - A chain has figures exactly when it has a budget. They start at 0. Each item adds exactly itself, its work, its overhead and whether it was held back, even if its call fails. So work and overhead add up to the costs of the tests that gave a verdict, plus what was charged for a failure. Only a timed call that fails is charged for one, which is overhead if the item was already rejected, and otherwise work. That such a call is charged the time that the test took is only tested.
